@@ -1,0 +1,3 @@
+# Seismic pick associator
+
+A library, with a small command, that groups wave arrival times into candidate earthquakes.
