@@ -1,0 +1,56 @@
+const alps = Region {
+  south: 46.0,
+  north: 47.0,
+  west: 7.0,
+  east: 9.0,
+  min_depth_km: 0.0,
+  max_depth_km: 30.0,
+}
+
+const first_node = Node { row: 0, column: 0, level: 0 }
+
+test "a grid reaches from corner to corner" {
+  grid = Grid(alps, 10.0)
+  expect grid.last_node() == Node { row: 12, column: 16, level: 3 }
+  expect grid.place(first_node) == Place { latitude: 46.0, longitude: 7.0, depth_km: 0.0 }
+  expect grid.place(grid.last_node()) == Place { latitude: 47.0, longitude: 9.0, depth_km: 30.0 }
+}
+
+test "a region may cross the date line" {
+  grid = Grid(Region { ..alps, west: 179.0, east: -179.0 }, 10.0)
+  expect grid.last_node().column == 16
+  expect grid.place(Node { ..first_node, column: 4 }).longitude == 179.5
+  expect grid.place(Node { ..first_node, column: 12 }).longitude == -179.5
+}
+
+test "a region may be a single place" {
+  grid = Grid(Region { ..alps, north: 46.0, east: 7.0, max_depth_km: 0.0 }, 1.0)
+  expect grid.last_node() == first_node
+  expect grid.place(first_node) == Place { latitude: 46.0, longitude: 7.0, depth_km: 0.0 }
+}
+
+test "neighbors are no farther apart than the spacing" (
+  region: Region,
+  spacing_km: Spacing,
+  row: u32,
+  column: u32,
+  level: u32,
+) {
+  grid = Grid(region, spacing_km)
+  last = grid.last_node()
+  node = Node {
+    row: Int(row) % (last.row + 1),
+    column: Int(column) % (last.column + 1),
+    level: Int(level) % (last.level + 1),
+  }
+
+  neighbors = [
+    Node { ..node, row: min(node.row + 1, last.row) },
+    Node { ..node, column: min(node.column + 1, last.column) },
+    Node { ..node, level: min(node.level + 1, last.level) },
+  ]
+
+  for neighbor in neighbors {
+    expect grid.place(node).km_to(grid.place(neighbor)) <= spacing_km + 0.0005
+  }
+}
