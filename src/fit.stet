@@ -1,0 +1,77 @@
+// Picks, and how well a place and a start time explain them.
+import time
+import ./earth { Place }
+import ./network { Network, StationName, Wave }
+
+// Starting at the year 1 leaves room for a quake's start time, which RFC 3339 has to express.
+const year_1_ms = -62_135_596_800_000
+
+pub type PickTime = Moment
+  where year_1_ms <= it.ms() <= time.max_millis, "must be in the years 1 to 9999"
+
+// Picks with the same time, station and wave are the same pick.
+pub data Pick { time: PickTime, station: StationName, wave: Wave }
+
+// Travel times are in whole milliseconds, and are at most a day.
+pub type Tolerance = Duration where 1ms <= it <= 24h, "must be from 1ms to 24h"
+
+// Where and when a quake may have started.
+pub data Source { place: Place, time: Moment }
+
+// The residual is the pick's timing error: how much later it is than the source predicts.
+pub data Arrival { pick: Pick, residual: Duration }
+
+pub spec fn has_one_per_station_and_wave(arrivals: [Arrival]) -> Bool {
+  arrivals.all_distinct(arrival => (arrival.pick.station, arrival.pick.wave))
+}
+
+// The start time, the travel time and the timing error add up to the time that was picked.
+pub spec fn is_timed_right(network: Network, source: Source, arrival: Arrival) -> Bool {
+  network.travel_time(source.place, arrival.pick.station, arrival.pick.wave) is some(travel)
+    and source.time.micros() + travel.micros() + arrival.residual.micros()
+      == arrival.pick.time.micros()
+}
+
+// Returns the picks that a source explains. Where a station has several picks of one wave within
+// the tolerance, it takes the closest, and of two that are as close, the first.
+pub fn explain(
+  network: Network,
+  source: Source,
+  picks: [Pick],
+  tolerance: Tolerance,
+) -> List<Arrival> {
+  claim has_one_per_station_and_wave(result)
+  claim every arrival in result {
+    picks.has(arrival.pick)
+      and is_timed_right(network, source, arrival)
+      and -tolerance <= arrival.residual <= tolerance
+  }
+
+  var arrivals = List<Arrival>()
+  for pick in picks {
+    travel = network.travel_time(source.place, pick.station, pick.wave) else continue
+    residual = pick.time - source.time - travel
+    if residual.abs() > tolerance { continue }
+
+    match arrivals.find_where(
+      held => held.pick.station == pick.station and held.pick.wave == pick.wave
+    ) {
+      none => arrivals.push(Arrival { pick, residual })
+      some(at) => if residual.abs() < arrivals[at].residual.abs() {
+        arrivals[at] = Arrival { pick, residual }
+      }
+    }
+  }
+
+  arrivals
+}
+
+// What a pick adds to a source's score: the whole tolerance if it's exactly on time, and nothing
+// at the tolerance's edge. So a stray pick can't drag a source away from the picks that agree.
+pub fn credit(residual: Duration, tolerance: Tolerance) -> Duration { tolerance - residual.abs() }
+
+pub fn score(arrivals: [Arrival], tolerance: Tolerance) -> Duration {
+  var total = 0s
+  for arrival in arrivals { total += credit(arrival.residual, tolerance) }
+  total
+}
