@@ -1,5 +1,6 @@
 // The search region, and the grid of places in it that are tried as sources.
-import ./earth { Depth, Latitude, Longitude, Place }
+import arrays
+import ./earth { Depth, Latitude, Longitude, Place, Point }
 
 // A region whose west edge has a greater longitude than its east edge crosses the date line.
 pub data Region {
@@ -54,12 +55,78 @@ pub fn Grid.last_node(self) -> Node {
 }
 
 pub fn Grid.place(self, node: Node) -> Place {
-  east = @longitudes.at(node.column)
   Place {
     latitude: @latitudes.at(node.row),
-    longitude: if east > 180.0 { east - 360.0 } else { east },
+    longitude: wrap_longitude(@longitudes.at(node.column)),
     depth_km: @depths.at(node.level),
   }
+}
+
+// Consecutive rows, columns or levels, including both ends.
+pub data Run { first: Int, last: Int }
+
+pub fn Run.is_single(self) -> Bool { @first == @last }
+
+pub fn Run.halves(self) -> [Run; 2] {
+  require @first < @last
+
+  middle = (@first + @last) / 2
+  [Run { first: @first, last: middle }, Run { first: middle + 1, last: @last }]
+}
+
+// A box of nodes, which the search can rule out all at once.
+pub data Block { rows: Run, columns: Run, levels: Run }
+
+pub fn Block.only_node(self) -> Node? {
+  if not (@rows.is_single() and @columns.is_single() and @levels.is_single()) { return none }
+  Node { row: @rows.first, column: @columns.first, level: @levels.first }
+}
+
+pub fn Grid.whole(self) -> Block {
+  Block {
+    rows: Run { first: 0, last: @latitudes.steps },
+    columns: Run { first: 0, last: @longitudes.steps },
+    levels: Run { first: 0, last: @depths.steps },
+  }
+}
+
+// Cuts a block of more than one node across its longest side.
+pub fn Block.halves(self) -> [Block; 2] {
+  height = @rows.last - @rows.first
+  width = @columns.last - @columns.first
+  depth = @levels.last - @levels.first
+  if depth > max(height, width) {
+    arrays.map(@levels.halves(), levels => Block { ..self, levels })
+  } else if width > height {
+    arrays.map(@columns.halves(), columns => Block { ..self, columns })
+  } else {
+    arrays.map(@rows.halves(), rows => Block { ..self, rows })
+  }
+}
+
+pub fn Grid.depth_range(self, levels: Run) -> (Depth, Depth) {
+  (@depths.at(levels.first), @depths.at(levels.last))
+}
+
+pub data Circle { center: Point, radius_km: F64 }
+
+// Returns a circle that holds the epicenters of all of a block's nodes. If they have only one, the
+// circle is exactly that point.
+pub fn Grid.footprint(self, block: Block) -> Circle {
+  (south, north) = (@latitudes.at(block.rows.first), @latitudes.at(block.rows.last))
+  (west, east) = (@longitudes.at(block.columns.first), @longitudes.at(block.columns.last))
+  center = Point((south + north) / 2.0, wrap_longitude((west + east) / 2.0))
+  if block.rows.is_single() and block.columns.is_single() {
+    return Circle { center, radius_km: 0.0 }
+  }
+
+  // The extra meter covers any error from rounding.
+  diagonal = (north - south).hypot((east - west) * widest_parallel(south, north))
+  Circle { center, radius_km: earth.arc_km(diagonal / 2.0) + 0.001 }
+}
+
+fn wrap_longitude(east: F64) -> F64 {
+  if east > 180.0 { east - 360.0 } else { east }
 }
 
 // Returns the length of the longest parallel between two latitudes, as a share of the equator's.

@@ -54,3 +54,20 @@ test "neighbors are no farther apart than the spacing" (
     expect grid.place(node).km_to(grid.place(neighbor)) <= spacing_km + 0.0005
   }
 }
+
+test "halving leads to one node, which is inside the footprint of each block on the way" (
+  region: Region,
+  spacing_km: Spacing,
+  turns: u64,
+) {
+  grid = Grid(region, spacing_km)
+  var block = grid.whole(), circles = List<Circle>()
+  while block.only_node() is none {
+    circles.push(grid.footprint(block))
+    block = block.halves()[Int((turns >> (circles.size % 64)) & 1)]
+  }
+
+  epicenter = grid.place(block.only_node() else panic("the loop has ended")).epicenter()
+  expect grid.footprint(block) == Circle { center: epicenter, radius_km: 0.0 }
+  for circle in circles { expect circle.center.km_to(epicenter) <= circle.radius_km }
+}

@@ -73,6 +73,41 @@ pub fn TravelTable.time(self, distance_km: F64, depth_km: Depth) -> Duration? {
   interpolate(@distances, distance, column => @column_at(column, depth)) * 1ms
 }
 
+// The least and the most milliseconds at each of a table's distances, over a range of depths.
+pub type Envelope { distances: List<Int>, least: List<Int>, most: List<Int> }
+
+pub fn TravelTable.envelope(self, shallow_km: Depth, deep_km: Depth) -> Envelope {
+  require @covers_depth(shallow_km), @covers_depth(deep_km)
+
+  // Time may rise or fall with depth, so its extremes can be at any row between the two ends.
+  (shallow, deep) = (thousandths(shallow_km), thousandths(deep_km))
+  others = @depths.filter(depth => shallow < depth < deep) + [deep]
+  var least = List<Int>(), most = List<Int>()
+  for column in 0..@distances.size {
+    var low = @column_at(column, shallow), high = low
+    for depth in others {
+      ms = @column_at(column, depth)
+      (low, high) = (min(low, ms), max(high, ms))
+    }
+
+    least.push(low)
+    most.push(high)
+  }
+
+  Envelope { distances: @distances, least, most }
+}
+
+// Returns a lower and an upper bound on the times over a range of distances, or none if the table
+// has none of them. For one distance at one depth, both are exactly the table's time.
+pub fn Envelope.bounds(self, near_km: F64, far_km: F64) -> (Duration, Duration)? {
+  near = max(thousandths(near_km), @distances[0])
+  far = min(thousandths(far_km), @distances[@distances.size - 1])
+  if near > far { return none }
+  least = interpolate(@distances, near, column => @least[column])
+  most = interpolate(@distances, far, column => @most[column])
+  (least * 1ms, most * 1ms)
+}
+
 fn TravelTable.column_at(self, column: Int, depth: Int) -> Int {
   interpolate(@depths, depth, row => @rows[row][column])
 }

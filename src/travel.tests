@@ -51,3 +51,30 @@ test "the largest table doesn't overflow" {
   times = TravelTable([entry(0.0, 6371.0, 0.0), entry(20_040.0, 6371.0, 86_400.0)])
   expect times.time(10_020.0, 6371.0) == 12h
 }
+
+type Step = Int where 0 <= it <= 5000
+type Meters = Int where 0 <= it <= 20_000
+
+// The times rise with distance, but go up and down with depth.
+test "an envelope bounds every time in its ranges" (
+  steps: [[Step; 3]; 3],
+  distances: [Meters; 3],
+  depths: [Meters; 3],
+) {
+  var given = List<Entry>()
+  for row, depth_km in [0.0, 7.0, 20.0] {
+    for column, distance_km in [1.0, 4.0, 17.0] {
+      given.push(entry(distance_km, depth_km, km(steps[row][..column + 1].sum())))
+    }
+  }
+
+  times = TravelTable(given)
+  [near, distance, far] = distances.sorted().map(km) else panic("there are three")
+  [shallow, depth, deep] = depths.sorted().map(km) else panic("there are three")
+  time = times.time(distance, depth)
+  expect times.envelope(depth, depth).bounds(distance, distance) == time.map(it => (it, it))
+  if time is some(known) {
+    expect times.envelope(shallow, deep).bounds(near, far) is some((least, most))
+      and least <= known <= most
+  }
+}
