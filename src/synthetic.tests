@@ -1,7 +1,9 @@
 // Made-up networks and quakes for the tests. Waves travel straight through uniform rock, and the
 // picks' times come from that, and not from the code under test.
+import random
 import ./earth { Place }
 import ./fit { Pick, Source }
+import ./grid { Region }
 import ./network { Network, Station, Wave }
 import ./travel { Entry, TravelTable }
 
@@ -79,3 +81,58 @@ pub fn picks_of(source: Source, stations: [Station]) -> List<Pick> {
 }
 
 pub fn delayed(pick: Pick, delay: Duration) -> Pick { Pick { ..pick, time: pick.time + delay } }
+
+// A square around the origin, 30 km deep.
+pub fn square(half_width_km: F64) -> Region {
+  degrees = half_width_km / km_per_degree
+  Region {
+    south: -degrees,
+    north: degrees,
+    west: -degrees,
+    east: degrees,
+    min_depth_km: 0.0,
+    max_depth_km: 30.0,
+  }
+}
+
+pub data Scene { stations: List<Station>, network: Network, region: Region, picks: List<Pick> }
+
+// Returns a small, awkward scene. Its quakes overlap, some picks are lost or doubled, and there's
+// noise. Its stations may be in a line or beyond the tables' reach, and its times may be coarse
+// enough to tie.
+pub fn scene(seed: Int) -> Scene {
+  var rng = random.new(seed), stations = List<Station>(), picks = List<Pick>()
+  is_line = rng.chance(0.3)
+  for number in 0..rng.between(2, 7) {
+    north_km = if is_line { 0.0 } else { spread(edit rng, 40.0) }
+    stations.push(station("S{number}", north_km, spread(edit rng, 40.0)))
+  }
+
+  for _ in 0..rng.below(4) {
+    (north_km, east_km) = (spread(edit rng, 20.0), spread(edit rng, 20.0))
+    source = quake(north_km, east_km, rng.float() * 30.0, spread(edit rng, 15.0))
+    for pick in picks_of(source, stations) {
+      copies = if rng.chance(0.8) { 1 } else { rng.below(3) }
+      for _ in 0..copies { picks.push(delayed(pick, rng.between(-300, 300) * 1ms)) }
+    }
+  }
+
+  for _ in 0..rng.below(8) {
+    name = stations[rng.below(stations.size)].name
+    picks.push(Pick {
+      time: at(spread(edit rng, 30.0)),
+      station: name,
+      wave: Wave.all[rng.below(2)],
+    })
+  }
+
+  if rng.chance(0.3) {
+    for edit pick in picks { pick.time = pick.time.round_down(500ms) }
+  }
+
+  network = network_of(stations, reach_km: if rng.chance(0.3) { 50 } else { 100 })
+  Scene { stations, network, region: square(20.0), picks }
+}
+
+// Returns a number between `-limit` and `limit`.
+pub fn spread(edit rng: random.Rng, limit: F64) -> F64 { (rng.float() * 2.0 - 1.0) * limit }

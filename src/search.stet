@@ -1,0 +1,193 @@
+// Finds the source with the best score, by branch and bound.
+//
+// A cell is a block of the grid with a range of start times. The search works out the most that any
+// source in a cell could score, drops the cell if that's too little, and otherwise halves it. So it
+// finds just what trying every node would find, and can't be trapped by a local optimum.
+//
+// At each node, the start times that count are those that make some pick exactly on time. A score
+// is a sum of peaks, so no other start time has a higher one.
+import arrays
+import ./earth { Point }
+import ./fit { Pick, Source, Tolerance }
+import ./grid { Block, Grid, Node, Run }
+import ./network { Network, Wave }
+import ./travel { Envelope }
+
+// What to look for. The range of start times includes both ends.
+pub data Goal { from: Moment, to: Moment, min_picks: Int, min_score: Duration }
+
+pub data Fit { source: Source, node: Node, score: Duration }
+
+// Ties go to the earliest start time, and then to the most southern, western and shallow place.
+fn Fit.beats(self, other: Fit) -> Bool {
+  (-@score, @source.time, @node) < (-other.score, other.source.time, other.node)
+}
+
+// What all of one run's searches share. Each run of levels that halving can reach has an envelope
+// for each wave.
+pub type Searcher {
+  network: read Network,
+  grid: Grid,
+  tolerance: Tolerance,
+  envelopes: Map<Run, List<Envelope>>,
+}
+
+// Both of the network's tables have to cover the grid's depths.
+pub fn Searcher.new(network: Network, grid: Grid, tolerance: Tolerance) -> Searcher {
+  var envelopes = Map<Run, List<Envelope>>(), runs: List<Run> = [grid.whole().levels]
+  while runs.pop() is some(levels) {
+    (shallow, deep) = grid.depth_range(levels)
+    envelopes[levels] = Wave.all.map(wave => network.times(wave).envelope(shallow, deep))
+    if not levels.is_single() { runs.extend(levels.halves()) }
+  }
+
+  Searcher { network, grid, tolerance, envelopes }
+}
+
+// Returns the best source that meets the goal. The picks have to be from known stations.
+pub fn Searcher.best_fit(self, picks: [Pick], goal: Goal) -> Fit? {
+  var search = Search { searcher: self, readings: @readings(picks), goal }
+  search.visit(search.whole_cell())
+  search.best
+}
+
+// A pick as the search needs it. A channel is one wave at one station.
+type Reading { time: Moment, position: Point, wave: Wave, station: Int, channel: Int }
+
+// Returns the picks sorted by channel, which also puts each station's together.
+fn Searcher.readings(self, picks: [Pick]) -> List<Reading> {
+  var numbers = Map<Text, Int>(), readings = List<Reading>()
+  for pick in picks {
+    position = @network.position(pick.station) else panic("the picks' stations are known")
+    station = numbers.get_or_insert(pick.station, numbers.size)
+    channel = station * Wave.all.size + Int(pick.wave)
+    readings.push(Reading { time: pick.time, position, wave: pick.wave, station, channel })
+  }
+
+  readings.sort_by(reading => reading.channel)
+  readings
+}
+
+// A reading, with the range of start times that would make it exactly on time from a cell's block.
+type Lead { reading: Int, channel: Int, earliest: Moment, latest: Moment }
+
+// Returns the smallest timing error that the pick could have with a start time in this range.
+fn Lead.least_error(self, from: Moment, to: Moment) -> Duration {
+  max(max(@earliest - to, from - @latest), 0s)
+}
+
+// A cell keeps only the leads that could be within the tolerance, in order of their channels.
+type Cell { block: Block, from: Moment, to: Moment, leads: List<Lead>, promise: Promise }
+
+// The most that any source in a cell could achieve. For one node and start time, it's exact.
+type Promise { score: Duration, picks: Int }
+
+type Search { searcher: read Searcher, readings: List<Reading>, goal: Goal, best: Fit? = none }
+
+fn Search.visit(edit self, cell: Cell) {
+  if not @is_worth(cell.promise) { return }
+
+  // Halving the times only helps while their range is wider than the doubt about travel times.
+  halves = if cell.to - cell.from > max(cell.mean_spread(), @searcher.tolerance / 8) {
+    middle = cell.from + (cell.to - cell.from) / 2
+    [
+      @cell(cell.block, cell.from, middle, cell.leads),
+      @cell(cell.block, middle + 1us, cell.to, cell.leads),
+    ]
+  } else if cell.block.only_node() is some(node) {
+    return @try_node(node, cell)
+  } else {
+    arrays.map(cell.block.halves(), block => {
+      @cell(block, cell.from, cell.to, @leads_from(block, cell.leads))
+    })
+  }
+
+  // A good fit that's found early rules out more of the rest.
+  first = Int(halves[1].promise.score > halves[0].promise.score)
+  @visit(halves[first])
+  @visit(halves[1 - first])
+}
+
+// Something that only equals the best so far is still worth a look, since it may win the tie.
+fn Search.is_worth(self, promise: Promise) -> Bool {
+  promise.picks >= @goal.min_picks and promise.score >= (@best?.score else @goal.min_score)
+}
+
+fn Search.try_node(edit self, node: Node, cell: Cell) {
+  for lead in cell.leads {
+    time = lead.earliest
+    if not cell.from <= time <= cell.to { continue }
+    promise = @promise(cell.leads, time, time)
+    if not @is_worth(promise) { continue }
+
+    found = Fit {
+      source: Source { place: @searcher.grid.place(node), time },
+      node,
+      score: promise.score,
+    }
+
+    if @best is some(best) and not found.beats(best) { continue }
+    @best = found
+  }
+}
+
+fn Search.whole_cell(self) -> Cell {
+  block = @searcher.grid.whole()
+  all = List.filled_by(@readings.size, reading => {
+    Lead { reading, channel: @readings[reading].channel, earliest: @goal.from, latest: @goal.to }
+  })
+
+  @cell(block, @goal.from, @goal.to, @leads_from(block, all))
+}
+
+fn Search.cell(self, block: Block, from: Moment, to: Moment, leads: [Lead]) -> Cell {
+  kept = leads.filter(lead => lead.least_error(from, to) <= @searcher.tolerance)
+  Cell { block, from, to, promise: @promise(kept, from, to), leads: kept }
+}
+
+// Narrows the leads of a larger block to a block inside it.
+fn Search.leads_from(self, block: Block, wider: [Lead]) -> List<Lead> {
+  circle = @searcher.grid.footprint(block)
+  envelopes = @searcher.envelopes.get(block.levels) else panic("every run has its envelopes")
+  var leads = List<Lead>(), station = -1, km = 0.0
+  leads.reserve(wider.size)
+  for lead in wider {
+    reading = @readings[lead.reading]
+    if reading.station != station {
+      (station, km) = (reading.station, circle.center.km_to(reading.position))
+    }
+
+    (least, most) = envelopes[Int(reading.wave)].bounds(
+      km - circle.radius_km,
+      km + circle.radius_km,
+    ) else continue
+    leads.push(Lead { ..lead, earliest: reading.time - most, latest: reading.time - least })
+  }
+
+  leads
+}
+
+// Each channel counts once, by its closest lead.
+fn Search.promise(self, leads: [Lead], from: Moment, to: Moment) -> Promise {
+  var promise = Promise { score: 0s, picks: 0 }, channel = -1, counted = 0s
+  for lead in leads {
+    error = lead.least_error(from, to)
+    if error > @searcher.tolerance { continue }
+    if lead.channel != channel {
+      (channel, counted) = (lead.channel, 0s)
+      promise.picks += 1
+    }
+
+    gain = max(fit.credit(error, @searcher.tolerance) - counted, 0s)
+    counted += gain
+    promise.score += gain
+  }
+
+  promise
+}
+
+fn Cell.mean_spread(self) -> Duration {
+  var total = 0s
+  for lead in @leads { total += lead.latest - lead.earliest }
+  total / max(@leads.size, 1)
+}
