@@ -32,8 +32,8 @@ pub spec fn is_timed_right(network: Network, source: Source, arrival: Arrival) -
       == arrival.pick.time.micros()
 }
 
-// Returns the picks that a source explains. Where a station has several picks of one wave within
-// the tolerance, it takes the closest, and of two that are as close, the first.
+// Returns the picks that a source explains, in their given order. Where a station has several picks
+// of one wave within the tolerance, it takes the closest, and of two that are as close, the first.
 pub fn explain(
   network: Network,
   source: Source,
@@ -53,14 +53,14 @@ pub fn explain(
     residual = pick.time - source.time - travel
     if residual.abs() > tolerance { continue }
 
-    match arrivals.find_where(
-      held => held.pick.station == pick.station and held.pick.wave == pick.wave
-    ) {
-      none => arrivals.push(Arrival { pick, residual })
-      some(at) => if residual.abs() < arrivals[at].residual.abs() {
-        arrivals[at] = Arrival { pick, residual }
-      }
+    earlier =
+      arrivals.find_where(held => held.pick.station == pick.station and held.pick.wave == pick.wave)
+    if earlier is some(at) {
+      if arrivals[at].residual.abs() <= residual.abs() { continue }
+      _ = arrivals.remove(at)
     }
+
+    arrivals.push(Arrival { pick, residual })
   }
 
   arrivals

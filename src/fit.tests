@@ -30,3 +30,13 @@ test "a pick scores less the further off it is" {
   arrivals = [0s, -250ms, 1s].map(residual => Arrival { pick, residual })
   expect score(arrivals, 1s) == 1.75s
 }
+
+test "a closer pick doesn't take the position of the one that it displaces" {
+  picks = [(4.5, "A"), (4.9, "B"), (5.0, "A")].map(((seconds, name)) => {
+    Pick { time: at(seconds), station: name, wave: :p }
+  })
+
+  network = network_of([station("A", 0.0, 0.0), station("B", 0.0, 0.0)])
+  arrivals = explain(network, quake(0.0, 0.0, 30.0, 0.0), picks, 1s)
+  expect arrivals.map(arrival => arrival.pick) == picks[1..]
+}

@@ -1,8 +1,9 @@
 // A slow, plain model, which tries every node and every start time. It shares only the grid's
 // places and the travel times with the real code, and those have their own tests.
+import ./associator { Catalog, Event, Settings }
 import ./earth { Place }
 import ./fit { Arrival, Pick, Source }
-import ./grid { Grid, Node }
+import ./grid { Grid, Node, Region }
 import ./network { Network }
 
 pub data Trial { source: Source, arrivals: List<Arrival>, score: Duration }
@@ -27,6 +28,21 @@ pub fn trials(network: Network, grid: Grid, picks: [Pick], tolerance: Duration) 
   }
 
   all.sorted_by(trial => (-trial.score, trial.source.time))
+}
+
+// Takes the best source that explains enough of the remaining picks, until there's none.
+pub fn catalog(network: Network, region: Region, picks: [Pick], settings: Settings) -> Catalog {
+  grid = Grid(region, settings.spacing_km)
+  var free = Set.of(picks).keys().sorted_by(pick => (pick.time, pick.station, pick.wave.name))
+  var events = List<Event>()
+  loop {
+    all = trials(network, grid, free, settings.tolerance)
+    best = all.first_where(trial => trial.arrivals.size >= settings.min_picks) else break
+    events.push(Event { source: best.source, arrivals: best.arrivals })
+    free.retain(pick => not best.arrivals.any(arrival => arrival.pick == pick))
+  }
+
+  Catalog { events: events.sorted_by(event => event.source.time), unassigned: free }
 }
 
 fn is_preferred(a: Arrival, b: Arrival) -> Bool {

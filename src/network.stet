@@ -38,6 +38,8 @@ pub fn Network.new(
 
 pub fn Network.position(self, station: Str) -> Point? { try @points.get(station) }
 
+pub fn Network.positions(self) -> List<Point> { @points.values() }
+
 pub fn Network.times(self, wave: Wave) -> read TravelTable {
   match wave {
     :p => @p_times

@@ -11,6 +11,7 @@ import ./earth { Point }
 import ./fit { Pick, Source, Tolerance }
 import ./grid { Block, Grid, Node, Run }
 import ./network { Network, Wave }
+import ./pool { Pool }
 import ./travel { Envelope }
 
 // What to look for. The range of start times includes both ends.
@@ -26,9 +27,11 @@ fn Fit.beats(self, other: Fit) -> Bool {
 // What all of one run's searches share. Each run of levels that halving can reach has an envelope
 // for each wave.
 pub type Searcher {
-  network: read Network,
+  pub readonly network: read Network,
+  pub readonly tolerance: Tolerance,
+  // No wave from the region takes longer to reach a station.
+  pub readonly longest_travel: Duration,
   grid: Grid,
-  tolerance: Tolerance,
   envelopes: Map<Run, List<Envelope>>,
 }
 
@@ -41,7 +44,22 @@ pub fn Searcher.new(network: Network, grid: Grid, tolerance: Tolerance) -> Searc
     if not levels.is_single() { runs.extend(levels.halves()) }
   }
 
-  Searcher { network, grid, tolerance, envelopes }
+  circle = grid.footprint(grid.whole())
+  var longest_travel = 0s
+  for envelope in envelopes.get(grid.whole().levels) else panic("it was the first run") {
+    for position in network.positions() {
+      km = circle.center.km_to(position)
+      (_, most) = envelope.bounds(km - circle.radius_km, km + circle.radius_km) else continue
+      longest_travel = max(longest_travel, most)
+    }
+  }
+
+  Searcher { network, tolerance, longest_travel, grid, envelopes }
+}
+
+// Returns the free picks that a source could explain if it started in this range of times.
+pub fn Searcher.free_near(self, pool: Pool, from: Moment, to: Moment) -> List<Pick> {
+  pool.free_between(from - @tolerance, to + @longest_travel + @tolerance)
 }
 
 // Returns the best source that meets the goal. The picks have to be from known stations.

@@ -17,7 +17,7 @@ pub fn place(north_km: F64, east_km: F64, depth_km: F64) -> Place {
 
 pub fn at(seconds: F64) -> Moment {
   Moment.from_seconds(1_800_000_000)
-    + (seconds * 1000.0).round().to_int_clamped(-1 << 40, 1 << 40) * 1ms
+    + (seconds * 1000.0).round().to_int_clamped(-1 << 50, 1 << 50) * 1ms
 }
 
 pub fn quake(north_km: F64, east_km: F64, depth_km: F64, seconds: F64) -> Source {

@@ -1,0 +1,68 @@
+// The library's entry point, which sorts picks into events.
+import ./agenda { Agenda }
+import ./fit { Arrival, Pick, Source, Tolerance }
+import ./grid { Grid, Region, Spacing }
+import ./network { Network, Wave }
+import ./pool { Pool }
+import ./search { Searcher }
+
+pub type Count = Int where it >= 1
+
+pub data Settings {
+  tolerance: Tolerance = 1s,  // The largest timing error that an event's pick may have.
+  spacing_km: Spacing = 1.0,  // The largest step between the places that are tried.
+  min_picks: Count = 5,       // A smaller group of picks is left as noise.
+}
+
+// The arrivals are in order of time.
+pub data Event { source: Source, arrivals: List<Arrival> }
+
+// Both lists are in order of time.
+pub data Catalog { events: List<Event>, unassigned: List<Pick> }
+
+pub type InputProblem = unknown_station(Text) | depths_not_covered(Wave)
+
+pub InputProblem is Shown {
+  fn text(self) -> Text {
+    match self {
+      :unknown_station(name) => "station {name} has a pick, but no position"
+      :depths_not_covered(wave) => "the {wave.letter()} table doesn't cover the region's depths"
+    }
+  }
+}
+
+// Takes the source with the best score and gives it the picks that it explains, again and again,
+// until no source explains enough of those that are left.
+pub fn associate(
+  network: Network,
+  region: Region,
+  picks: [Pick],
+  settings: Settings = Settings {},
+) -> Catalog fails InputProblem {
+  var supply = Pool { picks: pool.in_order(picks) }
+  if input_problem(network, region, supply.picks) is some(problem) { fail problem }
+
+  searcher = Searcher(network, Grid(region, settings.spacing_km), settings.tolerance)
+  var sources = Agenda(searcher, supply, settings.min_picks), events = List<Event>()
+  while sources.next(searcher, supply) is some(source) {
+    nearby = searcher.free_near(supply, source.time, source.time)
+    arrivals = fit.explain(network, source, nearby, settings.tolerance)
+    supply.taken.extend(arrivals.map(arrival => arrival.pick))
+    events.push(Event { source, arrivals })
+  }
+
+  events.sort_by(event => event.source.time)
+  Catalog { events, unassigned: supply.free() }
+}
+
+fn input_problem(network: Network, region: Region, picks: [Pick]) -> InputProblem? {
+  for wave in Wave.all {
+    times = network.times(wave)
+    if not times.covers_depth(region.min_depth_km) or not times.covers_depth(region.max_depth_km) {
+      return :depths_not_covered(wave)
+    }
+  }
+
+  stray = try picks.first_where(pick => network.position(pick.station) is none)
+  :unknown_station(stray.station)
+}
