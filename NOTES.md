@@ -11,4 +11,4 @@
 4. I'm never given a location that too few stations support. The event is deferred, and I'm told why.
 5. I'm never given a location when a place far from it fits about equally well. The event is deferred, and I'm told where that place is.
 6. The order of my input never changes the answer.
-7. Picks are only left as noise if no place in my region explains enough of them.
+7. Picks are only left as noise if no source that's tried explains enough of them.

@@ -1,21 +1,16 @@
 // The library's entry point, which sorts picks into events.
 import ./agenda { Agenda }
-import ./fit { Arrival, Pick, Source, Tolerance }
-import ./grid { Grid, Region, Spacing }
+import ./fit { Arrival, Pick, Source }
+import ./grid { Grid, Region }
 import ./network { Network, Wave }
 import ./pool { Pool }
 import ./search { Searcher }
+import ./settings { Settings }
+import ./verdict { Status }
 
-pub type Count = Int where it >= 1
-
-pub data Settings {
-  tolerance: Tolerance = 1s,  // The largest timing error that an event's pick may have.
-  spacing_km: Spacing = 1.0,  // The largest step between the places that are tried.
-  min_picks: Count = 5,       // A smaller group of picks is left as noise.
-}
-
-// The arrivals are in order of time.
-pub data Event { source: Source, arrivals: List<Arrival> }
+// The arrivals are in order of time. A deferred event holds its picks too, but its source is only
+// the best guess so far.
+pub data Event { status: Status, source: Source, arrivals: List<Arrival> }
 
 // Both lists are in order of time.
 pub data Catalog { events: List<Event>, unassigned: List<Pick> }
@@ -32,7 +27,8 @@ pub InputProblem is Shown {
 }
 
 // Takes the source with the best score and gives it the picks that it explains, again and again,
-// until no source explains enough of those that are left.
+// until no source explains enough of those that are left. To settle a deferred event, call this
+// again with the old picks and the new ones together.
 pub fn associate(
   network: Network,
   region: Region,
@@ -47,8 +43,9 @@ pub fn associate(
   while sources.next(searcher, supply) is some(source) {
     nearby = searcher.free_near(supply, source.time, source.time)
     arrivals = fit.explain(network, source, nearby, settings.tolerance)
+    status = verdict.judge(searcher, supply, source, arrivals, settings)
     supply.taken.extend(arrivals.map(arrival => arrival.pick))
-    events.push(Event { source, arrivals })
+    events.push(Event { status, source, arrivals })
   }
 
   events.sort_by(event => event.source.time)

@@ -20,6 +20,7 @@ test "a quake gets its picks, and noise is left unassigned" {
 
   catalog = catalog_of(noise + picks)
   expect catalog.events.map(event => event.picks()) == [Set.of(picks)]
+  expect catalog.events[0].status == :located
   expect catalog.unassigned == noise
 }
 
@@ -28,6 +29,7 @@ test "quakes that overlap in time each get their own picks" {
   second = picks_of(quake(-15.0, 25.0, 5.0, each(0.1, 2.0, 5.0)), ring())
   catalog = catalog_of(first + second)
   expect catalog.events.map(event => event.picks()) == [Set.of(first), Set.of(second)]
+  expect catalog.events.all(event => event.status == :located)
   expect catalog.unassigned.is_empty()
 }
 
@@ -65,10 +67,18 @@ test "an unknown station or a region that the tables don't cover is refused" {
 
 type Few = Int where 1 <= it <= 7
 
-test "the catalog is the plain model's" (seed: Int, min_picks: Few, quarter_seconds: Few) {
+test "the catalog is the plain model's" (seed: Int, choices: [Few; 5]) {
   set_time_limit(120s)
   given = scene(seed)
-  settings = Settings { tolerance: quarter_seconds * 250ms, spacing_km: 14.0, min_picks }
+  settings = Settings {
+    tolerance: choices[0] * 250ms,
+    spacing_km: 14.0,
+    min_picks: choices[1],
+    min_stations: choices[2],
+    separation_km: F64(choices[3]) * 5.0,
+    margin: F64(choices[4] - 1) / 2.0,
+  }
+
   expect associate(given.network, given.region, given.picks, settings)
     == model.catalog(given.network, given.region, given.picks, settings)
 }

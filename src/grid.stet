@@ -125,6 +125,14 @@ pub fn Grid.footprint(self, block: Block) -> Circle {
   Circle { center, radius_km: earth.arc_km(diagonal / 2.0) + 0.001 }
 }
 
+// Returns a distance from a place that no node of the block is beyond. For one node, it's exact.
+pub fn Grid.farthest_km(self, block: Block, place: Place) -> F64 {
+  circle = @footprint(block)
+  (shallow, deep) = @depth_range(block.levels)
+  across = place.epicenter().km_to(circle.center) + circle.radius_km
+  across.hypot(max(place.depth_km - shallow, deep - place.depth_km))
+}
+
 fn wrap_longitude(east: F64) -> F64 {
   if east > 180.0 { east - 360.0 } else { east }
 }

@@ -1,12 +1,15 @@
 // A slow, plain model, which tries every node and every start time. It shares only the grid's
 // places and the travel times with the real code, and those have their own tests.
-import ./associator { Catalog, Event, Settings }
+import ./associator { Catalog, Event }
 import ./earth { Place }
 import ./fit { Arrival, Pick, Source }
 import ./grid { Grid, Node, Region }
 import ./network { Network }
+import ./settings { Settings }
+import ./verdict { Rival, Status }
 
-pub data Trial { source: Source, arrivals: List<Arrival>, score: Duration }
+// `close` has every pick within the tolerance, and `arrivals` the closest of each station's wave.
+pub data Trial { source: Source, close: List<Arrival>, arrivals: List<Arrival>, score: Duration }
 
 // Returns every source for which some pick is exactly on time. The best come first, and then the
 // earliest, southernmost, westernmost and shallowest.
@@ -23,7 +26,7 @@ pub fn trials(network: Network, grid: Grid, picks: [Pick], tolerance: Duration) 
         .map(((pick, start)) => Arrival { pick, residual: start - time })
       arrivals = close.filter(arrival => not close.any(other => is_preferred(other, arrival)))
       score = arrivals.sum(arrival => (tolerance - arrival.residual.abs()).micros()) * 1us
-      all.push(Trial { source: Source { place, time }, arrivals, score })
+      all.push(Trial { source: Source { place, time }, close, arrivals, score })
     }
   }
 
@@ -38,11 +41,35 @@ pub fn catalog(network: Network, region: Region, picks: [Pick], settings: Settin
   loop {
     all = trials(network, grid, free, settings.tolerance)
     best = all.first_where(trial => trial.arrivals.size >= settings.min_picks) else break
-    events.push(Event { source: best.source, arrivals: best.arrivals })
+    events.push(Event {
+      status: status_of(best, all, settings),
+      source: best.source,
+      arrivals: best.arrivals,
+    })
+
     free.retain(pick => not best.arrivals.any(arrival => arrival.pick == pick))
   }
 
   Catalog { events: events.sorted_by(event => event.source.time), unassigned: free }
+}
+
+fn status_of(best: Trial, all: [Trial], settings: Settings) -> Status {
+  var stations = List<Text>()
+  for arrival in best.arrivals { stations.push_unique(arrival.pick.station) }
+  if stations.size < settings.min_stations {
+    return :too_few_stations(stations.size, settings.min_stations)
+  }
+
+  for other in all {
+    shared = other.close.count(arrival => best.arrivals.any(own => own.pick == arrival.pick))
+    behind = F64((best.score - other.score).micros()) / F64(settings.tolerance.micros())
+    is_far = best.source.place.km_to(other.source.place) >= settings.separation_km
+    if is_far and behind <= settings.margin and shared > best.arrivals.size - shared {
+      return :ambiguous(Rival { source: other.source, arrivals: other.arrivals })
+    }
+  }
+
+  :located
 }
 
 fn is_preferred(a: Arrival, b: Arrival) -> Bool {

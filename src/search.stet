@@ -7,7 +7,7 @@
 // At each node, the start times that count are those that make some pick exactly on time. A score
 // is a sum of peaks, so no other start time has a higher one.
 import arrays
-import ./earth { Point }
+import ./earth { Place, Point }
 import ./fit { Pick, Source, Tolerance }
 import ./grid { Block, Grid, Node, Run }
 import ./network { Network, Wave }
@@ -15,7 +15,18 @@ import ./pool { Pool }
 import ./travel { Envelope }
 
 // What to look for. The range of start times includes both ends.
-pub data Goal { from: Moment, to: Moment, min_picks: Int, min_score: Duration }
+pub data Goal {
+  from: Moment,
+  to: Moment,
+  min_picks: Int,
+  min_score: Duration,
+  rival_to: Incumbent? = none,
+}
+
+// An event to find a rival to. A rival is at least `separation_km` away, and has more than half of
+// the event's picks within the tolerance. A source with fewer is another quake, and not another
+// place for this one.
+pub data Incumbent { place: Place, picks: Set<Pick>, separation_km: F64 }
 
 pub data Fit { source: Source, node: Node, score: Duration }
 
@@ -64,22 +75,37 @@ pub fn Searcher.free_near(self, pool: Pool, from: Moment, to: Moment) -> List<Pi
 
 // Returns the best source that meets the goal. The picks have to be from known stations.
 pub fn Searcher.best_fit(self, picks: [Pick], goal: Goal) -> Fit? {
-  var search = Search { searcher: self, readings: @readings(picks), goal }
+  var search = Search { searcher: self, readings: @readings(picks, goal), goal }
   search.visit(search.whole_cell())
   search.best
 }
 
 // A pick as the search needs it. A channel is one wave at one station.
-type Reading { time: Moment, position: Point, wave: Wave, station: Int, channel: Int }
+type Reading {
+  time: Moment,
+  position: Point,
+  wave: Wave,
+  station: Int,
+  channel: Int,
+  is_incumbents: Bool,
+}
 
 // Returns the picks sorted by channel, which also puts each station's together.
-fn Searcher.readings(self, picks: [Pick]) -> List<Reading> {
+fn Searcher.readings(self, picks: [Pick], goal: Goal) -> List<Reading> {
   var numbers = Map<Text, Int>(), readings = List<Reading>()
   for pick in picks {
     position = @network.position(pick.station) else panic("the picks' stations are known")
     station = numbers.get_or_insert(pick.station, numbers.size)
     channel = station * Wave.all.size + Int(pick.wave)
-    readings.push(Reading { time: pick.time, position, wave: pick.wave, station, channel })
+    is_incumbents = goal.rival_to is some(incumbent) and incumbent.picks.has(pick)
+    readings.push(Reading {
+      time: pick.time,
+      position,
+      wave: pick.wave,
+      station,
+      channel,
+      is_incumbents,
+    })
   }
 
   readings.sort_by(reading => reading.channel)
@@ -98,12 +124,12 @@ fn Lead.least_error(self, from: Moment, to: Moment) -> Duration {
 type Cell { block: Block, from: Moment, to: Moment, leads: List<Lead>, promise: Promise }
 
 // The most that any source in a cell could achieve. For one node and start time, it's exact.
-type Promise { score: Duration, picks: Int }
+type Promise { score: Duration = 0s, picks: Int = 0, shared_picks: Int = 0 }
 
 type Search { searcher: read Searcher, readings: List<Reading>, goal: Goal, best: Fit? = none }
 
 fn Search.visit(edit self, cell: Cell) {
-  if not @is_worth(cell.promise) { return }
+  if not @is_worth(cell.promise) or @is_too_close(cell.block) { return }
 
   // Halving the times only helps while their range is wider than the doubt about travel times.
   halves = if cell.to - cell.from > max(cell.mean_spread(), @searcher.tolerance / 8) {
@@ -128,7 +154,17 @@ fn Search.visit(edit self, cell: Cell) {
 
 // Something that only equals the best so far is still worth a look, since it may win the tie.
 fn Search.is_worth(self, promise: Promise) -> Bool {
+  if @goal.rival_to is some(incumbent) and promise.shared_picks * 2 <= incumbent.picks.size {
+    return false
+  }
+
   promise.picks >= @goal.min_picks and promise.score >= (@best?.score else @goal.min_score)
+}
+
+// Returns true if no node of the block is far enough away to be a rival. For one node, it's exact.
+fn Search.is_too_close(self, block: Block) -> Bool {
+  some(incumbent) = @goal.rival_to else return false
+  @searcher.grid.farthest_km(block, incumbent.place) < incumbent.separation_km
 }
 
 fn Search.try_node(edit self, node: Node, cell: Cell) {
@@ -187,10 +223,11 @@ fn Search.leads_from(self, block: Block, wider: [Lead]) -> List<Lead> {
 
 // Each channel counts once, by its closest lead.
 fn Search.promise(self, leads: [Lead], from: Moment, to: Moment) -> Promise {
-  var promise = Promise { score: 0s, picks: 0 }, channel = -1, counted = 0s
+  var promise = Promise {}, channel = -1, counted = 0s
   for lead in leads {
     error = lead.least_error(from, to)
     if error > @searcher.tolerance { continue }
+    promise.shared_picks += Int(@readings[lead.reading].is_incumbents)
     if lead.channel != channel {
       (channel, counted) = (lead.channel, 0s)
       promise.picks += 1

@@ -1,0 +1,30 @@
+// The thresholds that an analyst can tune.
+import ./fit { Tolerance }
+import ./grid { Spacing }
+
+pub type Count = Int where it >= 1
+pub type Separation = F64 where it > 0.0, "must be more than 0"
+pub type Margin = F64 where it >= 0.0, "can't be negative"
+
+pub data Settings {
+  // The largest timing error that an event's pick may have.
+  tolerance: Tolerance = 1s,
+  // The largest step between the places that are tried.
+  spacing_km: Spacing = 1.0,
+  // A smaller group is left as noise. A source has four unknowns, so four picks often fit by
+  // chance.
+  min_picks: Count = 5,
+  // An event with picks from fewer stations is deferred.
+  min_stations: Count = 4,
+  // Places that are at least this far apart are widely separated.
+  separation_km: Separation = 20.0,
+  // Scores are about equal if they differ by no more than this many perfect picks. At the default,
+  // one stray pick can't settle a location.
+  margin: Margin = 1.0,
+}
+
+pub fn Settings.lowest_rival_score(self, score: Duration) -> Duration {
+  slack = (F64(@tolerance.micros()) * @margin).round()
+  if slack >= F64(score.micros()) { return 0s }
+  score - (slack.to_int() else panic("it's less than the score")) * 1us
+}

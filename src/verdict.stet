@@ -1,0 +1,57 @@
+// Decides whether the evidence pins an event's location down.
+import ./fit { Arrival, Source }
+import ./pool { Pool }
+import ./search { Goal, Incumbent, Searcher }
+import ./settings { Settings }
+
+// Any status but `located` defers the event.
+pub type Status = located | too_few_stations(found: Int, needed: Int) | ambiguous(Rival)
+
+// A faraway source that fits about as well as the event's own. It doesn't take its picks.
+pub data Rival { source: Source, arrivals: List<Arrival> }
+
+pub fn station_count(arrivals: [Arrival]) -> Int {
+  Set.of(arrivals.map(arrival => arrival.pick.station)).size
+}
+
+// The event's own picks have to be free still, so that a rival can explain them too.
+pub fn judge(
+  searcher: Searcher,
+  pool: Pool,
+  source: Source,
+  arrivals: [Arrival],
+  settings: Settings,
+) -> Status {
+  found = station_count(arrivals)
+  if found < settings.min_stations { return :too_few_stations(found, settings.min_stations) }
+  rival = best_rival(searcher, pool, source, arrivals, settings) else return :located
+  :ambiguous(rival)
+}
+
+// A rival is scored on all of the free picks, since a few that the event can't explain may support
+// it just as well as some of the event's support the event.
+fn best_rival(
+  searcher: Searcher,
+  pool: Pool,
+  source: Source,
+  arrivals: [Arrival],
+  settings: Settings,
+) -> Rival? {
+  // A rival explains some of the event's picks, so its start time can't be far from theirs.
+  reach = searcher.longest_travel + searcher.tolerance * 2
+  goal = Goal {
+    from: source.time - reach,
+    to: source.time + reach,
+    min_picks: 1,
+    min_score: settings.lowest_rival_score(fit.score(arrivals, searcher.tolerance)),
+    rival_to: Incumbent {
+      place: source.place,
+      picks: Set.of(arrivals.map(arrival => arrival.pick)),
+      separation_km: settings.separation_km,
+    },
+  }
+
+  picks = searcher.free_near(pool, goal.from, goal.to)
+  rival = (try searcher.best_fit(picks, goal)).source
+  Rival { source: rival, arrivals: fit.explain(searcher.network, rival, picks, searcher.tolerance) }
+}
