@@ -1,4 +1,5 @@
 // Picks, and how well a place and a start time explain them.
+import csv
 import time
 import ./earth { Place }
 import ./network { Network, StationName, Wave }
@@ -11,6 +12,8 @@ pub type PickTime = Moment
 
 // Picks with the same time, station and wave are the same pick.
 pub data Pick { time: PickTime, station: StationName, wave: Wave }
+
+pub Pick is csv.Csv
 
 // Travel times are in whole milliseconds, and are at most a day.
 pub type Tolerance = Duration where 1ms <= it <= 24h, "must be from 1ms to 24h"

@@ -1,13 +1,18 @@
 // The stations, and when a wave from a given place should reach each of them.
+import csv
 import ./earth { Latitude, Longitude, Place, Point }
 import ./travel { TravelTable }
 
 pub type Wave = p | s
 
+pub Wave is csv.Csv { p as "P", s as "S" }
+
 pub fn Wave.letter(self) -> Text { @name.upper_ascii() }
 
 pub type StationName = Text where not it.is_blank(), "can't be blank"
 pub data Station { name: StationName, latitude: Latitude, longitude: Longitude }
+
+pub Station is csv.Csv { name as "station" }
 
 pub data MisplacedStation { name: Text }
 
