@@ -129,7 +129,7 @@ type Promise { score: Duration = 0s, picks: Int = 0, shared_picks: Int = 0 }
 type Search { searcher: read Searcher, readings: List<Reading>, goal: Goal, best: Fit? = none }
 
 fn Search.visit(edit self, cell: Cell) {
-  if not @is_worth(cell.promise) or @is_too_close(cell.block) { return }
+  if not @is_worth(cell.promise, cell.from) or @is_too_close(cell.block) { return }
 
   // Halving the times only helps while their range is wider than the doubt about travel times.
   halves = if cell.to - cell.from > max(cell.mean_spread(), @searcher.tolerance / 8) {
@@ -152,13 +152,16 @@ fn Search.visit(edit self, cell: Cell) {
   @visit(halves[1 - first])
 }
 
-// Something that only equals the best so far is still worth a look, since it may win the tie.
-fn Search.is_worth(self, promise: Promise) -> Bool {
+// Something that only equals the best so far is worth a look if it starts early enough to win the
+// tie.
+fn Search.is_worth(self, promise: Promise, from: Moment) -> Bool {
   if @goal.rival_to is some(incumbent) and promise.shared_picks * 2 <= incumbent.picks.size {
     return false
   }
 
-  promise.picks >= @goal.min_picks and promise.score >= (@best?.score else @goal.min_score)
+  if promise.picks < @goal.min_picks or promise.score < @goal.min_score { return false }
+  some(best) = @best else return true
+  (-promise.score, from) <= (-best.score, best.source.time)
 }
 
 // Returns true if no node of the block is far enough away to be a rival. For one node, it's exact.
@@ -172,7 +175,7 @@ fn Search.try_node(edit self, node: Node, cell: Cell) {
     time = lead.earliest
     if not cell.from <= time <= cell.to { continue }
     promise = @promise(cell.leads, time, time)
-    if not @is_worth(promise) { continue }
+    if not @is_worth(promise, time) { continue }
 
     found = Fit {
       source: Source { place: @searcher.grid.place(node), time },
