@@ -35,24 +35,111 @@ pub fn associate(
   picks: [Pick],
   settings: Settings = Settings {},
 ) -> Catalog fails InputProblem {
-  var supply = Pool { picks: pool.in_order(picks) }
-  if input_problem(network, region, supply.picks) is some(problem) { fail problem }
+  // Only input that makes no sense is refused.
+  claim succeeds == (covers(network, region) and knows_stations(network, picks))
+
+  // Each pick is in exactly one event or is unassigned, and no pick is made up.
+  claim if succeeds {
+    every pick: Pick {
+      uses_of(pick, result.events) + result.unassigned.count_of(pick) == Int(picks.has(pick))
+    }
+  }
+
+  claim if succeeds {
+    every event in result.events { is_sound(event, network, settings) }
+  }
+
+  associate_in_order(network, region, pool.in_order(picks), settings)
+}
+
+// Neither the order of the picks nor repeating some of them changes the answer.
+pub proof fn order_is_ignored(
+  network: Network,
+  region: Region,
+  picks: [Pick],
+  shuffled: [Pick],
+  settings: Settings,
+) {
+  require every pick: Pick { picks.has(pick) == shuffled.has(pick) }
+
+  claim if associate(network, region, picks, settings) returns catalog {
+    identical(associate(network, region, shuffled, settings), catalog)
+  }
+
+  pool.has_one_order(picks, shuffled)
+}
+
+spec fn covers(network: Network, region: Region) -> Bool {
+  every wave: Wave {
+    network.times(wave).covers_depth(region.min_depth_km)
+      and network.times(wave).covers_depth(region.max_depth_km)
+  }
+}
+
+spec fn knows_stations(network: Network, picks: [Pick]) -> Bool {
+  every pick in picks { network.position(pick.station) is not none }
+}
+
+spec fn uses_of(pick: Pick, events: [Event]) -> Int {
+  events.sum(event => event.arrivals.count(arrival => arrival.pick == pick))
+}
+
+spec fn is_sound(event: Event, network: Network, settings: Settings) -> Bool {
+  fit.has_one_per_station_and_wave(event.arrivals)
+    and event.arrivals.all(arrival => fit.is_timed_right(network, event.source, arrival))
+    and event.arrivals.all(arrival => -settings.tolerance <= arrival.residual <= settings.tolerance)
+    and verdict.reports_stations(event.status, event.arrivals, settings.min_stations)
+}
+
+fn associate_in_order(
+  network: Network,
+  region: Region,
+  take picks: List<Pick>,
+  settings: Settings,
+) -> Catalog fails InputProblem {
+  proved require picks.all_distinct(pick => pick)
+
+  claim succeeds == (covers(network, region) and knows_stations(network, old picks))
+  claim if succeeds {
+    every pick: Pick {
+      uses_of(pick, result.events) + result.unassigned.count_of(pick) == Int((old picks).has(pick))
+    }
+  }
+
+  claim if succeeds {
+    every event in result.events { is_sound(event, network, settings) }
+  }
+
+  if input_problem(network, region, picks) is some(problem) { fail problem }
 
   searcher = Searcher(network, Grid(region, settings.spacing_km), settings.tolerance)
-  var sources = Agenda(searcher, supply, settings.min_picks), events = List<Event>()
-  while sources.next(searcher, supply) is some(source) {
+  var supply = Pool { picks }, events = List<Event>()
+  var sources = Agenda(searcher, supply, settings.min_picks)
+  loop {
+    invariant every pick: Pick { uses_of(pick, events) == Int(supply.taken.has(pick)) }
+    invariant every pick: Pick {
+      if supply.taken.has(pick) { supply.picks.has(pick) }
+    }
+
+    invariant events.all(event => is_sound(event, network, settings))
+
+    source = sources.next(searcher, supply) else break
     nearby = searcher.free_near(supply, source.time, source.time)
     arrivals = fit.explain(network, source, nearby, settings.tolerance)
     status = verdict.judge(searcher, supply, source, arrivals, settings)
-    supply.taken.extend(arrivals.map(arrival => arrival.pick))
+    supply.mark_taken(arrivals)
     events.push(Event { status, source, arrivals })
   }
 
+  spec found = events
   events.sort_by(event => event.source.time)
+  proof permutation_all(events, found, event => is_sound(event, network, settings))
   Catalog { events, unassigned: supply.free() }
 }
 
 fn input_problem(network: Network, region: Region, picks: [Pick]) -> InputProblem? {
+  claim (result is none) == (covers(network, region) and knows_stations(network, picks))
+
   for wave in Wave.all {
     times = network.times(wave)
     if not times.covers_depth(region.min_depth_km) or not times.covers_depth(region.max_depth_km) {
@@ -60,6 +147,9 @@ fn input_problem(network: Network, region: Region, picks: [Pick]) -> InputProble
     }
   }
 
-  stray = try picks.first_where(pick => network.position(pick.station) is none)
-  :unknown_station(stray.station)
+  for pick in picks {
+    if network.position(pick.station) is none { return :unknown_station(pick.station) }
+  }
+
+  none
 }

@@ -1,12 +1,28 @@
 // All of a run's picks, and which of them an event has taken.
-import ./fit { Pick }
+import ./fit { Arrival, Pick }
 
 // Returns each pick once, in order of time, station and wave. Everything else starts from this
 // list, which is why the input's order can't matter.
 pub fn in_order(picks: [Pick]) -> List<Pick> {
+  claim every pick: Pick { result.has(pick) == picks.has(pick) }
+  claim result.strictly_sorted(comes_before)
+  claim result.all_distinct(pick => pick)
+
   var ordered = picks.sorted_by(pick => (pick.time, pick.station, Int(pick.wave)))
   ordered.dedup()
   ordered
+}
+
+spec fn comes_before(a: Pick, b: Pick) -> Bool {
+  (a.time, a.station, Int(a.wave)) < (b.time, b.station, Int(b.wave))
+}
+
+pub proof fn has_one_order(picks: [Pick], shuffled: [Pick]) {
+  require every pick: Pick { picks.has(pick) == shuffled.has(pick) }
+
+  claim identical(in_order(picks), in_order(shuffled))
+
+  same_members_sorted(in_order(picks), in_order(shuffled), comes_before)
 }
 
 // The picks are as `in_order` returns them.
@@ -16,7 +32,31 @@ pub fn Pool.free(self) -> List<Pick> { @picks.filter(pick => not @taken.has(pick
 
 // The range includes both ends.
 pub fn Pool.free_between(self, from: Moment, to: Moment) -> List<Pick> {
+  claim every pick in result { @picks.has(pick) and not @taken.has(pick) }
+
   first = @picks.partition_point(pick => pick.time < from)
   end = @picks.partition_point(pick => pick.time <= to)
   @picks[first..end].filter(pick => not @taken.has(pick))
+}
+
+// Gives an event its picks. Callers have to prove that each is free, so none can be taken twice.
+pub fn Pool.mark_taken(edit self, arrivals: [Arrival]) {
+  proved require fit.has_one_per_station_and_wave(arrivals)
+  proved require every arrival in arrivals { not @taken.has(arrival.pick) }
+
+  claim identical(@picks, old @picks)
+  claim every pick: Pick {
+    Int(@taken.has(pick))
+      == Int((old @taken).has(pick)) + arrivals.count(arrival => arrival.pick == pick)
+  }
+
+  for at, next in arrivals {
+    invariant every pick: Pick {
+      Int(@taken.has(pick))
+        == Int((old @taken).has(pick)) + arrivals[..at].count(arrival => arrival.pick == pick)
+    }
+
+    prove arrivals[..at].count(arrival => arrival.pick == next.pick) == 0
+    @taken.add(next.pick)
+  }
 }

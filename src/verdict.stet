@@ -10,8 +10,18 @@ pub type Status = located | too_few_stations(found: Int, needed: Int) | ambiguou
 // A faraway source that fits about as well as the event's own. It doesn't take its picks.
 pub data Rival { source: Source, arrivals: List<Arrival> }
 
-pub fn station_count(arrivals: [Arrival]) -> Int {
+fn station_count(arrivals: [Arrival]) -> Int {
   Set.of(arrivals.map(arrival => arrival.pick.station)).size
+}
+
+// An event is deferred for too few stations exactly when it has too few, and the numbers are right.
+pub spec fn reports_stations(status: Status, arrivals: [Arrival], min_stations: Int) -> Bool {
+  stations = Set.of(arrivals.map(arrival => arrival.pick.station)).size
+  match status {
+    :too_few_stations(found, needed) =>
+      found == stations and needed == min_stations and found < needed
+    :located | :ambiguous(_) => stations >= min_stations
+  }
 }
 
 // The event's own picks have to be free still, so that a rival can explain them too.
@@ -22,6 +32,8 @@ pub fn judge(
   arrivals: [Arrival],
   settings: Settings,
 ) -> Status {
+  claim reports_stations(result, arrivals, settings.min_stations)
+
   found = station_count(arrivals)
   if found < settings.min_stations { return :too_few_stations(found, settings.min_stations) }
   rival = best_rival(searcher, pool, source, arrivals, settings) else return :located
