@@ -35,6 +35,23 @@ pub spec fn is_timed_right(network: Network, source: Source, arrival: Arrival) -
       == arrival.pick.time.micros()
 }
 
+// If the pick is within the tolerance, an arrival of its station and wave is at least as close.
+spec fn is_served(
+  network: Network,
+  source: Source,
+  pick: Pick,
+  arrivals: [Arrival],
+  tolerance: Duration,
+) -> Bool {
+  travel = network.travel_time(source.place, pick.station, pick.wave) else return true
+  error = (pick.time - source.time - travel).abs()
+  error > tolerance or any arrival in arrivals {
+    arrival.pick.station == pick.station
+      and arrival.pick.wave == pick.wave
+      and arrival.residual.abs() <= error
+  }
+}
+
 // Returns the picks that a source explains, in their given order. Where a station has several picks
 // of one wave within the tolerance, it takes the closest, and of two that are as close, the first.
 pub fn explain(
@@ -50,8 +67,13 @@ pub fn explain(
       and -tolerance <= arrival.residual <= tolerance
   }
 
+  // A pick within the tolerance is only passed over for one that's at least as close.
+  claim every pick in picks { is_served(network, source, pick, result, tolerance) }
+
   var arrivals = List<Arrival>()
-  for pick in picks {
+  for done, pick in picks {
+    invariant every seen in picks[..done] { is_served(network, source, seen, arrivals, tolerance) }
+
     travel = network.travel_time(source.place, pick.station, pick.wave) else continue
     residual = pick.time - source.time - travel
     if residual.abs() > tolerance { continue }
