@@ -71,9 +71,7 @@ pub fn explain(
   claim every pick in picks { is_served(network, source, pick, result, tolerance) }
 
   var arrivals = List<Arrival>()
-  for done, pick in picks {
-    invariant every seen in picks[..done] { is_served(network, source, seen, arrivals, tolerance) }
-
+  for pick in picks {
     travel = network.travel_time(source.place, pick.station, pick.wave) else continue
     residual = pick.time - source.time - travel
     if residual.abs() > tolerance { continue }

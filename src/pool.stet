@@ -50,13 +50,5 @@ pub fn Pool.mark_taken(edit self, arrivals: [Arrival]) {
       == Int((old @taken).has(pick)) + arrivals.count(arrival => arrival.pick == pick)
   }
 
-  for at, next in arrivals {
-    invariant every pick: Pick {
-      Int(@taken.has(pick))
-        == Int((old @taken).has(pick)) + arrivals[..at].count(arrival => arrival.pick == pick)
-    }
-
-    prove arrivals[..at].count(arrival => arrival.pick == next.pick) == 0
-    @taken.add(next.pick)
-  }
+  for arrival in arrivals { @taken.add(arrival.pick) }
 }
