@@ -1,5 +1,4 @@
 // The search region, and the grid of places in it that are tried as sources.
-import arrays
 import ./earth { Depth, Latitude, Longitude, Place, Point }
 
 // A region whose west edge has a greater longitude than its east edge crosses the date line.
@@ -96,11 +95,14 @@ pub fn Block.halves(self) -> [Block; 2] {
   width = @columns.last - @columns.first
   depth = @levels.last - @levels.first
   if depth > max(height, width) {
-    arrays.map(@levels.halves(), levels => Block { ..self, levels })
+    [upper, lower] = @levels.halves()
+    [Block { ..self, levels: upper }, Block { ..self, levels: lower }]
   } else if width > height {
-    arrays.map(@columns.halves(), columns => Block { ..self, columns })
+    [western, eastern] = @columns.halves()
+    [Block { ..self, columns: western }, Block { ..self, columns: eastern }]
   } else {
-    arrays.map(@rows.halves(), rows => Block { ..self, rows })
+    [southern, northern] = @rows.halves()
+    [Block { ..self, rows: southern }, Block { ..self, rows: northern }]
   }
 }
 

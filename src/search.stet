@@ -6,7 +6,6 @@
 //
 // At each node, the start times that count are those that make some pick exactly on time. A score
 // is a sum of peaks, so no other start time has a higher one.
-import arrays
 import ./earth { Place, Point }
 import ./fit { Pick, Source, Tolerance }
 import ./grid { Block, Grid, Node, Run }
@@ -141,9 +140,11 @@ fn Search.visit(edit self, cell: Cell) {
   } else if cell.block.only_node() is some(node) {
     return @try_node(node, cell)
   } else {
-    arrays.map(cell.block.halves(), block => {
-      @cell(block, cell.from, cell.to, @leads_from(block, cell.leads))
-    })
+    [one, other] = cell.block.halves()
+    [
+      @cell(one, cell.from, cell.to, @leads_from(one, cell.leads)),
+      @cell(other, cell.from, cell.to, @leads_from(other, cell.leads)),
+    ]
   }
 
   // A good fit that's found early rules out more of the rest.
