@@ -2,7 +2,8 @@
 
 ## Open questions
 - The spec doesn't say how many picks make a candidate, how few stations are too few, how far apart is "widely separated" or how close is "about equally well". Each is a setting with a default.
-- Should a quake whose best place is on the region's edge be deferred? It may really lie outside. The spec gives only two reasons to defer, so it isn't.
+- Should a quake whose best place is on the region's edge be deferred? It may really lie outside. The spec gives only two reasons to defer, so it isn't. Only places inside the region are tried, even as rivals, so leave room around the stations.
+- Should picks of one arrival on several channels be merged? If their times differ they count as separate picks, so enough of them make a second event beside the first. Merging them could hide a real second quake.
 
 ## Rules that must always hold
 1. Each of my picks is in exactly one event or is unassigned, even when quakes overlap in time.
@@ -12,3 +13,15 @@
 5. I'm never given a location when a place far from it fits about equally well. The event is deferred, and I'm told where that place is.
 6. The order of my input never changes the answer.
 7. Picks are only left as noise if no source that's tried explains enough of them.
+
+## Other rules
+- A pick is its station, wave and time, to the microsecond. One that's given twice counts once.
+- A deferred event keeps its picks, so they aren't listed as unassigned, and no weaker event can have them.
+- An event with too few stations gets only that reason, even if it's ambiguous too.
+- Nothing is remembered between runs. Events are numbered by start time, so new picks can renumber them.
+- A pick from a station that isn't listed, or a station with two positions, stops the run. So does a pick outside the years 1 to 9999.
+- A table is never extrapolated. A place can't explain a pick from a station that's beyond the table's distances.
+- The Earth is a sphere of radius 6,371 km, and stations' elevations are ignored. Depths are below sea level, and may be as high as -10 km.
+- Distances are rounded to the meter, and travel times to the millisecond.
+- A region whose west edge has a greater longitude than its east edge crosses the date line.
+- A timing error is positive if the pick is late.

@@ -5,6 +5,7 @@
 // highest ceiling is searched, and only for scores near that ceiling, because a demanding search is
 // quick. By the time that a window is searched for weak sources, the strong quakes' picks are out
 // of its way.
+//
 // The windows only affect speed: the order is the same as if every search covered the whole record.
 import ./fit { Arrival, Source }
 import ./pool { Pool }
