@@ -1,7 +1,9 @@
 import ./associator { Event, associate }
 import ./fit { Pick }
-import ./network { Station }
-import ./synthetic { network_of, picks_of, place, quake, ring, square, station }
+import ./grid { Region }
+import ./network { Network, Station, Wave }
+import ./synthetic { at, network_of, picks_of, place, quake, ring, square, station }
+import ./travel { Entry, TravelTable }
 
 // Stations along the equator can't tell north from south.
 fn line() -> List<Station> {
@@ -63,4 +65,105 @@ test "stations at one site can't locate anything, however many there are" {
 test "a margin beyond the whole score makes any faraway source that shares the picks a rival" {
   expect Settings { margin: each(8.0, F64.infinity()) }.lowest_rival_score(7s) == 0s
   expect Settings { tolerance: 300ms, margin: 1.5 }.lowest_rival_score(2s) == 1550ms
+}
+
+// The tests below try the edges of each condition on a rival. Their grid has just two places, at
+// the top and the bottom of a shaft that's 20 km deep, and all of their stations are at its top.
+data Seconds { from_top: F64, from_bottom: F64 }
+
+const level_p = Seconds { from_top: 5.0, from_bottom: 5.0 }
+const steep_s = Seconds { from_top: 10.0, from_bottom: 15.0 }
+
+fn shaft_table(seconds: Seconds) -> TravelTable {
+  TravelTable([0.0, 1.0].flat_map(distance_km => [
+    Entry { distance_km, depth_km: 0.0, seconds: seconds.from_top },
+    Entry { distance_km, depth_km: 20.0, seconds: seconds.from_bottom },
+  ]))
+}
+
+// Returns a pick from each of the first few stations.
+fn picked(count: Size, wave: Wave, seconds: F64) -> List<Pick> {
+  List.filled_by(count, number => Pick { time: at(seconds), station: "S{number}", wave })
+}
+
+fn in_shaft(
+  picks: [Pick],
+  settings: Settings = Settings {},
+  p_times: Seconds = level_p,
+  s_times: Seconds = steep_s,
+) -> List<Event> {
+  stations = List.filled_by(8, number => station("S{number}", 0.0, 0.0))
+  network = Network(stations, shaft_table(p_times), shaft_table(s_times))
+  region = Region { ..square(0.0), max_depth_km: 20.0 }
+  associate(network, region, picks, Settings { ..settings, spacing_km: 20.0 }).events
+}
+
+fn Event.rival_source(self) -> Source? {
+  :ambiguous(rival) = @status else return none
+  rival.source
+}
+
+fn top(seconds: F64) -> Source { quake(0.0, 0.0, 0.0, seconds) }
+fn bottom(seconds: F64) -> Source { quake(0.0, 0.0, 20.0, seconds) }
+
+test "a place at exactly the separation is a rival" {
+  picks = picked(5, :p, 5.0)
+  expect in_shaft(picks, Settings { separation_km: 20.0 })[0].rival_source() == bottom(0.0)
+  expect in_shaft(picks, Settings { separation_km: 20.000001 })[0].status == :located
+}
+
+test "a place that's behind by exactly the margin is a rival" {
+  picks = picked(5, :p, 5.0) + picked(2, :s, 10.0)
+  expect in_shaft(picks, Settings { margin: 2.0 })[0].rival_source() == bottom(0.0)
+  expect in_shaft(picks, Settings { margin: 1.999999 })[0].status == :located
+}
+
+test "a rival has more than half of the event's picks" {
+  settings = Settings { margin: 100.0 }
+  four_of_seven = picked(4, :p, 5.0) + picked(3, :s, 10.0)
+  four_of_eight = picked(4, :p, 5.0) + picked(4, :s, 10.0)
+  expect in_shaft(four_of_seven, settings)[0].rival_source() == bottom(0.0)
+  expect in_shaft(four_of_eight, settings)[0].status == :located
+}
+
+test "a pick at the edge of a rival's tolerance is shared, even if the rival has a closer one" {
+  // From the bottom, S0's pick at 10 s is a whole second early. It's the fifth of the event's
+  // eight.
+  s_picks = picked(1, :s, 10.0) + picked(1, :s, 11.0) + picked(4, :s, 9.9)[1..]
+  picks = picked(4, :p, 5.0) + s_picks
+  settings = Settings { margin: 100.0 }
+  on_edge = in_shaft(picks, settings, s_times: Seconds { from_top: 10.0, from_bottom: 11.0 })
+  expect on_edge[0].source == top(0.0)
+  expect on_edge[0].rival_source() == bottom(0.0)
+}
+
+test "a rival may have too few picks to be an event itself" {
+  picks = picked(4, :p, 5.0) + picked(1, :s, 10.0)
+  expect in_shaft(picks, Settings { min_picks: 5 })[0].status is :ambiguous(rival)
+    and rival.arrivals.size == 4
+}
+
+test "a rival may start a whole travel time after the event, or before it" {
+  p_times = Seconds { from_top: 0.0, from_bottom: 60.0 }
+  picks = picked(5, :p, 60.0)
+  [from_bottom] = in_shaft(picks + picked(1, :s, 15.0), p_times: p_times) else panic("one event")
+  expect (from_bottom.source, from_bottom.rival_source()) == (bottom(0.0), top(60.0))
+
+  [from_top] = in_shaft(picks + picked(1, :s, 70.0), p_times: p_times) else panic("one event")
+  expect (from_top.source, from_top.rival_source()) == (top(60.0), bottom(0.0))
+}
+
+test "a rival may use a weaker event's picks, but not a stronger one's" {
+  // Two S picks put this event at the top. Two at 15 s would put it at the bottom just as well.
+  own = picked(5, :p, 5.0) + picked(2, :s, 10.0)
+  others = picked(2, :s, 15.0)
+  expect in_shaft(own)[0].status == :located
+
+  weaker = in_shaft(own + others + picked(4, :p, 10.0))
+  expect weaker.map(event => event.source) == [top(0.0), top(5.0)]
+  expect weaker[0].rival_source() == bottom(0.0)
+
+  stronger = in_shaft(own + others + picked(8, :p, 10.0))
+  expect stronger.map(event => event.source) == [top(0.0), top(5.0)]
+  expect stronger[0].status == :located
 }
