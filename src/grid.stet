@@ -11,6 +11,22 @@ pub data Region {
   max_depth_km: Depth,
 } where south <= north, min_depth_km <= max_depth_km
 
+pub fn Region.contains(self, place: Place) -> Bool {
+  is_between_edges = if @west <= @east {
+    @west <= place.longitude <= @east
+  } else {
+    place.longitude >= @west or place.longitude <= @east
+  }
+
+  is_between_edges
+    and @south <= place.latitude <= @north
+    and @min_depth_km <= place.depth_km <= @max_depth_km
+}
+
+fn Region.unwrapped_east(self) -> F64 {
+  if @west <= @east { @east } else { @east + 360.0 }
+}
+
 // Travel times are looked up to the meter, so a finer grid would only repeat them.
 pub type Spacing = F64 where 0.001 <= it <= 20_040.0
 
@@ -30,19 +46,28 @@ fn Axis.new(first: F64, last: F64, length_km: F64, spacing_km: Spacing) -> Axis 
 fn Axis.at(self, index: Int) -> F64 {
   require 0 <= index <= @steps
 
-  if index == @steps { @last } else { @first + (@last - @first) * F64(index) / F64(@steps) }
+  claim if -180.0 <= @first <= @last <= earth.radius_km { @first <= result <= @last }
+
+  if index == @steps { return @last }
+  min(@first + (@last - @first) * F64(index) / F64(@steps), @last)
 }
 
 // Longitudes run on past 180 if the region crosses the date line.
-pub type Grid { latitudes: Axis, longitudes: Axis, depths: Axis }
+pub type Grid { pub readonly region: Region, latitudes: Axis, longitudes: Axis, depths: Axis }
+  claim @latitudes.first == @region.south and @latitudes.last == @region.north
+  claim @depths.first == @region.min_depth_km and @depths.last == @region.max_depth_km
+  claim @longitudes.first == @region.west and @longitudes.last == @region.unwrapped_east()
 
 // Neighboring nodes are at most `spacing_km` apart, and the region's edges have nodes.
 pub fn Grid.new(region: Region, spacing_km: Spacing) -> Grid {
-  east = if region.west <= region.east { region.east } else { region.east + 360.0 }
+  claim identical(result.region, region)
+
+  east = region.unwrapped_east()
   height_km = earth.arc_km(region.north - region.south)
   width_km = earth.arc_km(east - region.west) * widest_parallel(region.south, region.north)
   depth_km = region.max_depth_km - region.min_depth_km
   Grid {
+    region,
     latitudes: Axis(region.south, region.north, height_km, spacing_km),
     longitudes: Axis(region.west, east, width_km, spacing_km),
     depths: Axis(region.min_depth_km, region.max_depth_km, depth_km, spacing_km),
@@ -54,9 +79,11 @@ pub fn Grid.last_node(self) -> Node {
 }
 
 pub fn Grid.place(self, node: Node) -> Place {
+  claim @region.contains(result)
+
   Place {
     latitude: @latitudes.at(node.row),
-    longitude: wrap_longitude(@longitudes.at(node.column)),
+    longitude: @wrap_longitude(@longitudes.at(node.column)),
     depth_km: @depths.at(node.level),
   }
 }
@@ -117,7 +144,7 @@ pub data Circle { center: Point, radius_km: F64 }
 pub fn Grid.footprint(self, block: Block) -> Circle {
   (south, north) = (@latitudes.at(block.rows.first), @latitudes.at(block.rows.last))
   (west, east) = (@longitudes.at(block.columns.first), @longitudes.at(block.columns.last))
-  center = Point((south + north) / 2.0, wrap_longitude((west + east) / 2.0))
+  center = Point((south + north) / 2.0, @wrap_longitude((west + east) / 2.0))
   if block.rows.is_single() and block.columns.is_single() {
     return Circle { center, radius_km: 0.0 }
   }
@@ -135,8 +162,9 @@ pub fn Grid.farthest_km(self, block: Block, place: Place) -> F64 {
   across.hypot(max(place.depth_km - shallow, deep - place.depth_km))
 }
 
-fn wrap_longitude(east: F64) -> F64 {
-  if east > 180.0 { east - 360.0 } else { east }
+// Adding 360 and taking it away again can round a longitude to just past the region's edge.
+fn Grid.wrap_longitude(self, east: F64) -> F64 {
+  if east > 180.0 { min(east - 360.0, @region.east) } else { east }
 }
 
 // Returns the length of the longest parallel between two latitudes, as a share of the equator's.

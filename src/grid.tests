@@ -23,6 +23,25 @@ test "a region may cross the date line" {
   expect grid.place(Node { ..first_node, column: 12 }).longitude == -179.5
 }
 
+test "a region's east edge has nodes, and none is past it, even beyond the date line" {
+  region = Region { ..alps, west: 179.0, east: each(-179.9, -120.7, -1e-20) }
+  grid = Grid(region, 10.0)
+  expect grid.place(grid.last_node()).longitude.is_near(region.east, 1e-12)
+  expect region.contains(grid.place(grid.last_node()))
+}
+
+test "a region contains only what's between its edges" {
+  inside = Place { latitude: 46.0, longitude: 9.0, depth_km: 30.0 }
+  expect alps.contains(inside)
+  expect not alps.contains(Place { ..inside, latitude: each(45.9, 47.1) })
+  expect not alps.contains(Place { ..inside, longitude: each(6.9, 9.1) })
+  expect not alps.contains(Place { ..inside, depth_km: each(-0.1, 30.1) })
+
+  pacific = Region { ..alps, west: 179.0, east: -179.0 }
+  expect pacific.contains(Place { ..inside, longitude: each(179.0, 180.0, -180.0, -179.0) })
+  expect not pacific.contains(Place { ..inside, longitude: each(178.9, 0.0, -178.9) })
+}
+
 test "a region may be a single place" {
   grid = Grid(Region { ..alps, north: 46.0, east: 7.0, max_depth_km: 0.0 }, 1.0)
   expect grid.last_node() == first_node
