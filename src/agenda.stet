@@ -7,21 +7,37 @@
 // of its way.
 //
 // The windows only affect speed: the order is the same as if every search covered the whole record.
-import ./fit { Arrival, Source }
+import ./fit { Arrival, Pick, Source }
 import ./pool { Pool }
 import ./search { Goal, Searcher }
 
 // `best` is the window's best source, if that has been found. The ceiling is then its score.
 type Window { start: Moment, ceiling: Duration, best: Candidate? = none }
-type Candidate { source: Source, arrivals: List<Arrival> }
+pub data Candidate { source: Source, arrivals: List<Arrival> }
+
+// The source is inside the region, and explains enough of the pool's picks.
+pub spec fn Candidate.qualifies(self, searcher: Searcher, picks: [Pick], min_picks: Int) -> Bool {
+  searcher.grid.region.contains(@source.place)
+    and fit.explains(searcher.network, @source, @arrivals, searcher.tolerance)
+    and @arrivals.size >= min_picks
+    and @arrivals.all(arrival => picks.has(arrival.pick))
+}
 
 // As in the search, a tie goes to the earlier start time.
 fn comes_first(a: Window, b: Window) -> Bool { (-a.ceiling, a.start) < (-b.ceiling, b.start) }
 
-pub type Agenda { windows: Heap<Window>, width: Duration, min_picks: Int }
+pub type Agenda { windows: Heap<Window>, width: Duration, pub readonly min_picks: Int }
+
+pub spec fn Agenda.is_sound(self, searcher: Searcher, picks: [Pick]) -> Bool {
+  every window in @windows.items() {
+    if window.best is some(best) { best.qualifies(searcher, picks, @min_picks) }
+  }
+}
 
 // Only the times just before a pick get windows, so a quiet stretch costs nothing.
 pub fn Agenda.new(searcher: Searcher, pool: Pool, min_picks: Int) -> Agenda {
+  claim result.min_picks == min_picks and result.is_sound(searcher, pool.picks)
+
   width = searcher.longest_travel / 2 + searcher.tolerance
   var windows = Heap<Window>(), covered_to: Moment? = none
   for pick in pool.picks {
@@ -40,12 +56,22 @@ pub fn Agenda.new(searcher: Searcher, pool: Pool, min_picks: Int) -> Agenda {
 }
 
 // Returns the best source for the picks that are still free, or none if no source explains enough.
-pub fn Agenda.next(edit self, searcher: Searcher, pool: Pool) -> Source? {
+pub fn Agenda.next(edit self, searcher: Searcher, pool: Pool) -> Candidate? {
+  proved require @is_sound(searcher, pool.picks)
+
+  claim @min_picks == old @min_picks and @is_sound(searcher, pool.picks)
+  claim if result is some(best) {
+    best.qualifies(searcher, pool.picks, @min_picks)
+      and best.arrivals.all(arrival => not pool.taken.has(arrival.pick))
+  }
+
   while @windows.pop(comes_first) is some(window) {
+    invariant @min_picks == old @min_picks and @is_sound(searcher, pool.picks)
+
     if window.best is some(best)
         and not best.arrivals.any(arrival => pool.taken.has(arrival.pick)) {
       @windows.push(Window { start: window.start, ceiling: window.ceiling }, comes_first)
-      return best.source
+      return best
     }
 
     if @searched(window, searcher, pool) is some(lower) { @windows.push(lower, comes_first) }
@@ -57,6 +83,10 @@ pub fn Agenda.next(edit self, searcher: Searcher, pool: Pool) -> Source? {
 // Returns the window with its best source or with a lower ceiling, or none if it has no sources
 // left.
 fn Agenda.searched(self, window: Window, searcher: Searcher, pool: Pool) -> Window? {
+  claim if result is some(lower) and lower.best is some(best) {
+    best.qualifies(searcher, pool.picks, @min_picks)
+  }
+
   // Among low scores, it's the number of picks that rules cells out, so one search covers them all.
   is_last = window.ceiling <= searcher.tolerance * @min_picks
   goal = Goal {

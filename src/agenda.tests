@@ -18,7 +18,7 @@ fn first_source(picks: [Pick]) -> Source? {
   supply = Pool { picks: pool.in_order(picks) }
   var agenda = Agenda(searcher, supply, picks.size)
   expect agenda.width == 6s and at(0.0).round_down(6s) == at(0.0)
-  agenda.next(searcher, supply)
+  agenda.next(searcher, supply)?.source
 }
 
 fn start_near_an_edge() -> Moment { at(0.0) + each(-1us, 0s, 1us, 3s) }

@@ -1,5 +1,5 @@
 // The library's entry point, which sorts picks into events.
-import ./agenda { Agenda }
+import ./agenda { Agenda, Candidate }
 import ./fit { Arrival, Pick, Source }
 import ./grid { Grid, Region }
 import ./network { Network, Wave }
@@ -46,7 +46,7 @@ pub fn associate(
   }
 
   claim if succeeds {
-    every event in result.events { is_sound(event, network, settings) }
+    every event in result.events { is_sound(event, network, region, settings) }
   }
 
   associate_in_order(network, region, pool.in_order(picks), settings)
@@ -84,10 +84,10 @@ spec fn uses_of(pick: Pick, events: [Event]) -> Int {
   events.sum(event => event.arrivals.count(arrival => arrival.pick == pick))
 }
 
-spec fn is_sound(event: Event, network: Network, settings: Settings) -> Bool {
-  fit.has_one_per_station_and_wave(event.arrivals)
-    and event.arrivals.all(arrival => fit.is_timed_right(network, event.source, arrival))
-    and event.arrivals.all(arrival => -settings.tolerance <= arrival.residual <= settings.tolerance)
+spec fn is_sound(event: Event, network: Network, region: Region, settings: Settings) -> Bool {
+  region.contains(event.source.place)
+    and fit.explains(network, event.source, event.arrivals, settings.tolerance)
+    and event.arrivals.size >= settings.min_picks
     and verdict.reports_stations(event.status, event.arrivals, settings.min_stations)
 }
 
@@ -107,7 +107,7 @@ fn associate_in_order(
   }
 
   claim if succeeds {
-    every event in result.events { is_sound(event, network, settings) }
+    every event in result.events { is_sound(event, network, region, settings) }
   }
 
   if input_problem(network, region, picks) is some(problem) { fail problem }
@@ -121,11 +121,11 @@ fn associate_in_order(
       if supply.taken.has(pick) { supply.picks.has(pick) }
     }
 
-    invariant events.all(event => is_sound(event, network, settings))
+    invariant events.all(event => is_sound(event, network, region, settings))
 
-    source = sources.next(searcher, supply) else break
-    nearby = searcher.free_near(supply, source.time, source.time)
-    arrivals = fit.explain(network, source, nearby, settings.tolerance)
+    invariant sources.min_picks == settings.min_picks and sources.is_sound(searcher, supply.picks)
+
+    Candidate { source, arrivals } = sources.next(searcher, supply) else break
     status = verdict.judge(searcher, supply, source, arrivals, settings)
     supply.mark_taken(arrivals)
     events.push(Event { status, source, arrivals })
@@ -133,7 +133,7 @@ fn associate_in_order(
 
   spec found = events
   events.sort_by(event => event.source.time)
-  proof permutation_all(events, found, event => is_sound(event, network, settings))
+  proof permutation_all(events, found, event => is_sound(event, network, region, settings))
   Catalog { events, unassigned: supply.free() }
 }
 

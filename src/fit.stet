@@ -35,6 +35,19 @@ pub spec fn is_timed_right(network: Network, source: Source, arrival: Arrival) -
       == arrival.pick.time.micros()
 }
 
+// The arrivals have real timing errors that are within the tolerance, and at most one of them is
+// from each station's wave.
+pub spec fn explains(
+  network: Network,
+  source: Source,
+  arrivals: [Arrival],
+  tolerance: Duration,
+) -> Bool {
+  has_one_per_station_and_wave(arrivals) and every arrival in arrivals {
+    is_timed_right(network, source, arrival) and -tolerance <= arrival.residual <= tolerance
+  }
+}
+
 // If the pick is within the tolerance, an arrival of its station and wave is at least as close.
 spec fn is_served(
   network: Network,
@@ -60,12 +73,8 @@ pub fn explain(
   picks: [Pick],
   tolerance: Tolerance,
 ) -> List<Arrival> {
-  claim has_one_per_station_and_wave(result)
-  claim every arrival in result {
-    picks.has(arrival.pick)
-      and is_timed_right(network, source, arrival)
-      and -tolerance <= arrival.residual <= tolerance
-  }
+  claim explains(network, source, result, tolerance)
+  claim every arrival in result { picks.has(arrival.pick) }
 
   // A pick within the tolerance is only passed over for one that's at least as close.
   claim every pick in picks { is_served(network, source, pick, result, tolerance) }

@@ -41,7 +41,7 @@ pub type Searcher {
   pub readonly tolerance: Tolerance,
   // No wave from the region takes longer to reach a station.
   pub readonly longest_travel: Duration,
-  grid: Grid,
+  pub readonly grid: Grid,
   envelopes: Map<Run, List<Envelope>>,
 }
 
@@ -74,6 +74,8 @@ pub fn Searcher.free_near(self, pool: Pool, from: Moment, to: Moment) -> List<Pi
 
 // Returns the best source that meets the goal. The picks have to be from known stations.
 pub fn Searcher.best_fit(self, picks: [Pick], goal: Goal) -> Fit? {
+  claim if result is some(found) { @grid.region.contains(found.source.place) }
+
   var search = Search { searcher: self, readings: @readings(picks, goal), goal }
   search.visit(search.whole_cell())
   search.best
@@ -126,8 +128,11 @@ type Cell { block: Block, from: Moment, to: Moment, leads: List<Lead>, promise: 
 type Promise { score: Duration = 0s, picks: Int = 0, shared_picks: Int = 0 }
 
 type Search { searcher: read Searcher, readings: List<Reading>, goal: Goal, best: Fit? = none }
+  claim if @best is some(best) { @searcher.grid.region.contains(best.source.place) }
 
 fn Search.visit(edit self, cell: Cell) {
+  claim identical(self, Search { ..old self, best: @best })
+
   if not @is_worth(cell.promise, cell.from) or @is_too_close(cell.block) { return }
 
   // Halving the times only helps while their range is wider than the doubt about travel times.
