@@ -46,7 +46,7 @@ pub fn associate(
   }
 
   claim if succeeds {
-    every event in result.events { is_sound(event, network, region, settings) }
+    every event in result.events { is_sound(event, network, region, picks, settings) }
   }
 
   associate_in_order(network, region, pool.in_order(picks), settings)
@@ -84,11 +84,24 @@ spec fn uses_of(pick: Pick, events: [Event]) -> Int {
   events.sum(event => event.arrivals.count(arrival => arrival.pick == pick))
 }
 
-spec fn is_sound(event: Event, network: Network, region: Region, settings: Settings) -> Bool {
+spec fn is_sound(
+  event: Event,
+  network: Network,
+  region: Region,
+  picks: [Pick],
+  settings: Settings,
+) -> Bool {
   region.contains(event.source.place)
     and fit.explains(network, event.source, event.arrivals, settings.tolerance)
     and event.arrivals.size >= settings.min_picks
     and verdict.reports_stations(event.status, event.arrivals, settings.min_stations)
+    and if event.status is :ambiguous(rival) {
+      verdict.is_rival(rival, event.source, event.arrivals, network, settings)
+        and region.contains(rival.source.place)
+        and rival.arrivals.all(arrival => picks.has(arrival.pick))
+    } else {
+      true
+    }
 }
 
 fn associate_in_order(
@@ -107,7 +120,7 @@ fn associate_in_order(
   }
 
   claim if succeeds {
-    every event in result.events { is_sound(event, network, region, settings) }
+    every event in result.events { is_sound(event, network, region, old picks, settings) }
   }
 
   if input_problem(network, region, picks) is some(problem) { fail problem }
@@ -121,7 +134,7 @@ fn associate_in_order(
       if supply.taken.has(pick) { supply.picks.has(pick) }
     }
 
-    invariant events.all(event => is_sound(event, network, region, settings))
+    invariant events.all(event => is_sound(event, network, region, supply.picks, settings))
 
     invariant sources.min_picks == settings.min_picks and sources.is_sound(searcher, supply.picks)
 
@@ -133,7 +146,11 @@ fn associate_in_order(
 
   spec found = events
   events.sort_by(event => event.source.time)
-  proof permutation_all(events, found, event => is_sound(event, network, region, settings))
+  proof permutation_all(
+    events,
+    found,
+    event => is_sound(event, network, region, supply.picks, settings),
+  )
   Catalog { events, unassigned: supply.free() }
 }
 

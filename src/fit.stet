@@ -48,6 +48,13 @@ pub spec fn explains(
   }
 }
 
+pub spec fn is_close(network: Network, source: Source, pick: Pick, tolerance: Duration) -> Bool {
+  network.travel_time(source.place, pick.station, pick.wave) is some(travel)
+    and -tolerance.micros()
+      <= pick.time.micros() - source.time.micros() - travel.micros()
+      <= tolerance.micros()
+}
+
 // If the pick is within the tolerance, an arrival of its station and wave is at least as close.
 spec fn is_served(
   network: Network,
@@ -63,6 +70,19 @@ spec fn is_served(
       and arrival.pick.wave == pick.wave
       and arrival.residual.abs() <= error
   }
+}
+
+// Returns the pick's timing error, if that's within the tolerance.
+pub fn timing_error(
+  network: Network,
+  source: Source,
+  pick: Pick,
+  tolerance: Tolerance,
+) -> Duration? {
+  claim (result is not none) == is_close(network, source, pick, tolerance)
+
+  error = pick.time - source.time - try network.travel_time(source.place, pick.station, pick.wave)
+  if error.abs() <= tolerance { error } else { none }
 }
 
 // Returns the picks that a source explains, in their given order. Where a station has several picks
@@ -81,10 +101,7 @@ pub fn explain(
 
   var arrivals = List<Arrival>()
   for pick in picks {
-    travel = network.travel_time(source.place, pick.station, pick.wave) else continue
-    residual = pick.time - source.time - travel
-    if residual.abs() > tolerance { continue }
-
+    residual = timing_error(network, source, pick, tolerance) else continue
     earlier =
       arrivals.find_where(held => held.pick.station == pick.station and held.pick.wave == pick.wave)
     if earlier is some(at) {
@@ -102,7 +119,19 @@ pub fn explain(
 // at the tolerance's edge. So a stray pick can't drag a source away from the picks that agree.
 pub fn credit(residual: Duration, tolerance: Tolerance) -> Duration { tolerance - residual.abs() }
 
+// A Duration stops growing at this many microseconds, which is some 36,000 years.
+pub const max_score = 1 << 60
+
+// The score in microseconds, with no limit.
+pub spec fn exact_score(arrivals: [Arrival], tolerance: Duration) -> Int {
+  arrivals.sum(arrival => tolerance.micros() - arrival.residual.abs().micros())
+}
+
 pub fn score(arrivals: [Arrival], tolerance: Tolerance) -> Duration {
+  claim if arrivals.all(arrival => -tolerance <= arrival.residual <= tolerance) {
+    0s <= result and result.micros() == min(exact_score(arrivals, tolerance), max_score)
+  }
+
   var total = 0s
   for arrival in arrivals { total += credit(arrival.residual, tolerance) }
   total

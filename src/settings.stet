@@ -24,6 +24,13 @@ pub data Settings {
 }
 
 pub fn Settings.lowest_rival_score(self, score: Duration) -> Duration {
+  // It's the score less the margin, to the nearest microsecond, but no less than 0. Beyond 285
+  // years, a float can't count microseconds.
+  claim if 0 <= score.micros() <= 1 << 53 {
+    slack = (F64(@tolerance.micros()) * @margin).round()
+    F64(score.micros() - result.micros()) == min(slack, F64(score.micros()))
+  }
+
   slack = (F64(@tolerance.micros()) * @margin).round()
   if slack >= F64(score.micros()) { return 0s }
   score - (slack.to_int() else panic("it's less than the score")) * 1us

@@ -1,5 +1,6 @@
 // Decides whether the evidence pins an event's location down.
 import ./fit { Arrival, Source }
+import ./network { Network }
 import ./pool { Pool }
 import ./search { Goal, Incumbent, Searcher }
 import ./settings { Settings }
@@ -24,6 +25,24 @@ pub spec fn reports_stations(status: Status, arrivals: [Arrival], min_stations: 
   }
 }
 
+// The other source is widely separated from the event's, has more than half of the event's picks
+// within the tolerance, and scores within the margin. Its own timing errors are real.
+pub spec fn is_rival(
+  other: Rival,
+  source: Source,
+  arrivals: [Arrival],
+  network: Network,
+  settings: Settings,
+) -> Bool {
+  tolerance = settings.tolerance
+  shared = arrivals.count(own => fit.is_close(network, other.source, own.pick, tolerance))
+  source.place.km_to(other.source.place) >= settings.separation_km
+    and shared * 2 > arrivals.size
+    and fit.explains(network, other.source, other.arrivals, tolerance)
+    and fit.score(other.arrivals, tolerance)
+      >= settings.lowest_rival_score(fit.score(arrivals, tolerance))
+}
+
 // The event's own picks have to be free still, so that a rival can explain them too.
 pub fn judge(
   searcher: Searcher,
@@ -32,7 +51,16 @@ pub fn judge(
   arrivals: [Arrival],
   settings: Settings,
 ) -> Status {
+  proved require searcher.tolerance == settings.tolerance
+
   claim reports_stations(result, arrivals, settings.min_stations)
+  claim if result is :ambiguous(rival) {
+    is_rival(rival, source, arrivals, searcher.network, settings)
+      and searcher.grid.region.contains(rival.source.place)
+      and rival.arrivals.all(
+        arrival => pool.picks.has(arrival.pick) and not pool.taken.has(arrival.pick)
+      )
+  }
 
   found = station_count(arrivals)
   if found < settings.min_stations { return :too_few_stations(found, settings.min_stations) }
@@ -65,5 +93,16 @@ fn best_rival(
 
   picks = searcher.free_near(pool, goal.from, goal.to)
   rival = (try searcher.best_fit(picks, goal)).source
-  Rival { source: rival, arrivals: fit.explain(searcher.network, rival, picks, searcher.tolerance) }
+  explained = fit.explain(searcher.network, rival, picks, searcher.tolerance)
+  shared = arrivals.count(
+    own => fit.timing_error(searcher.network, rival, own.pick, searcher.tolerance) is not none
+  )
+  is_far = source.place.km_to(rival.place) >= settings.separation_km
+  if not is_far
+      or shared * 2 <= arrivals.size
+      or fit.score(explained, searcher.tolerance) < goal.min_score {
+    panic("the search only finds a source that meets its goal")
+  }
+
+  Rival { source: rival, arrivals: explained }
 }
