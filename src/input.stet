@@ -31,9 +31,20 @@ pub fn travel_tables(text: Str) -> (TravelTable, TravelTable) {
 }
 
 fn table_of(rows: [TimeRow], wave: Wave) -> TravelTable {
-  entries = rows.filter(row => row.wave == wave).map(row => {
+  TravelTable(entries_of(rows, wave)) catch problem { fail BadTable { wave, problem } }
+}
+
+fn entries_of(rows: [TimeRow], wave: Wave) -> List<Entry> {
+  rows.filter(row => row.wave == wave).map(row => {
     Entry { distance_km: row.distance_km, depth_km: row.depth_km, seconds: row.seconds }
   })
+}
 
-  TravelTable(entries) catch problem { fail BadTable { wave, problem } }
+// The two waves' rows may be mixed in any order.
+pub proof fn order_is_ignored(rows: [TimeRow], shuffled: [TimeRow], wave: Wave) {
+  require is_permutation(rows, shuffled)
+
+  claim if table_of(rows, wave) returns times { identical(table_of(shuffled, wave), times) }
+
+  travel.order_is_ignored(entries_of(rows, wave), entries_of(shuffled, wave))
 }

@@ -28,17 +28,50 @@ pub fn Network.new(
   take p_times: TravelTable,
   take s_times: TravelTable,
 ) -> Network fails MisplacedStation {
-  var points = Map<Text, Point>()
+  Network { points: points_of(in_order(stations)), p_times, s_times }
+}
 
-  // Sorting makes even the choice of station to complain about independent of the input's order.
-  for station in stations.sorted_by(station => station.name) {
+// The order of the stations changes neither the network nor the station that it complains about.
+pub proof fn order_is_ignored(
+  stations: [Station],
+  shuffled: [Station],
+  p_times: TravelTable,
+  s_times: TravelTable,
+) {
+  require is_permutation(stations, shuffled)
+
+  claim if Network(stations, p_times, s_times) returns network {
+    identical(Network(shuffled, p_times, s_times), network)
+  }
+
+  claim if Network(stations, p_times, s_times) fails problem {
+    Network(shuffled, p_times, s_times) fails problem
+  }
+
+  permutation_sorted(in_order(stations), in_order(shuffled), comes_before)
+}
+
+// Positions are compared by their bits, so that even 0 and -0 don't tie.
+fn in_order(stations: [Station]) -> List<Station> {
+  claim is_permutation(result, stations) and result.sorted(comes_before)
+
+  stations.sorted_by(station => (station.name, station.latitude.bits(), station.longitude.bits()))
+}
+
+spec fn comes_before(a: Station, b: Station) -> Bool {
+  (a.name, a.latitude.bits(), a.longitude.bits()) < (b.name, b.latitude.bits(), b.longitude.bits())
+}
+
+fn points_of(stations: [Station]) -> Map<Text, Point> fails MisplacedStation {
+  var points = Map<Text, Point>()
+  for station in stations {
     point = Point(station.latitude, station.longitude)
     if points.get_or_insert(station.name, point) != point {
       fail MisplacedStation { name: station.name }
     }
   }
 
-  Network { points, p_times, s_times }
+  points
 }
 
 pub fn Network.position(self, station: Str) -> Point? { try @points.get(station) }

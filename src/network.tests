@@ -18,3 +18,9 @@ test "a station may be repeated, but not moved" {
     name: "A",
   }
 }
+
+test "the station that's complained about doesn't depend on the order" {
+  moved = ["B", "A"].flat_map(name => [station(name, 0.0, 0.0), station(name, 0.0, 1.0)])
+  stations = if each(true, false) { moved } else { moved.reversed() }
+  expect Network(stations, times(:p), times(:s)) fails MisplacedStation { name: "A" }
+}

@@ -32,10 +32,43 @@ pub type TravelTable { distances: List<Int>, depths: List<Int>, rows: List<List<
 
 // The entries may be in any order, but have to give a time for every distance at every depth.
 pub fn TravelTable.new(entries: [Entry]) -> TravelTable fails TableProblem {
-  cells = ascending(entries.map(entry => {
-    (thousandths(entry.depth_km), thousandths(entry.distance_km), thousandths(entry.seconds))
-  }))
+  table_of(cells_of(entries))
+}
 
+// The order of the entries changes neither the table nor the reason why it's refused.
+pub proof fn order_is_ignored(entries: [Entry], shuffled: [Entry]) {
+  require is_permutation(entries, shuffled)
+
+  claim if TravelTable(entries) returns times { identical(TravelTable(shuffled), times) }
+  claim if TravelTable(entries) fails problem { TravelTable(shuffled) fails problem }
+
+  prove every cell in cells_of(entries) { cells_of(shuffled).has(cell) }
+  prove every cell in cells_of(shuffled) { cells_of(entries).has(cell) }
+
+  same_members_sorted(cells_of(entries), cells_of(shuffled), (a, b) => a < b)
+}
+
+// A depth and a distance in meters, and a time in milliseconds.
+type Cell = (Int, Int, Int)
+
+fn Entry.cell(self) -> Cell {
+  claim never panics
+
+  (thousandths(@depth_km), thousandths(@distance_km), thousandths(@seconds))
+}
+
+// A table is made only from this list, which is why the entries' order can't matter.
+fn cells_of(entries: [Entry]) -> List<Cell> {
+  claim every cell: Cell {
+    result.has(cell) == entries.any(entry => entry.cell() == cell)
+  }
+
+  claim result.strictly_sorted((a, b) => a < b)
+
+  ascending(entries.map(entry => entry.cell()))
+}
+
+fn table_of(cells: [Cell]) -> TravelTable fails TableProblem {
   depths = ascending(cells.map(cell => cell.0))
   distances = ascending(cells.map(cell => cell.1))
   if distances.size < 2 { fail :too_few_distances }
