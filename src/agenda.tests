@@ -15,7 +15,7 @@ fn first_source(picks: [Pick]) -> Source? {
   stations = [station("A", 0.0, 0.0), station("B", 0.0, 50.0), station("C", 0.0, -50.0)]
   network = Network(stations, times, times)
   searcher = Searcher(network, Grid(Region { ..square(0.0), max_depth_km: 0.0 }, 1.0), 1s)
-  supply = Pool { picks: pool.in_order(picks) }
+  supply = Pool(pool.in_order(picks))
   var agenda = Agenda(searcher, supply, picks.size)
   expect agenda.width == 6s and at(0.0).round_down(6s) == at(0.0)
   agenda.next(searcher, supply)?.source

@@ -110,7 +110,7 @@ fn associate_in_order(
   take picks: List<Pick>,
   settings: Settings,
 ) -> Catalog fails InputProblem {
-  proved require picks.all_distinct(pick => pick)
+  proved require picks.all_distinct(pick => pick) and pool.are_in_time_order(picks)
 
   claim succeeds == (covers(network, region) and knows_stations(network, old picks))
   claim if succeeds {
@@ -126,7 +126,7 @@ fn associate_in_order(
   if input_problem(network, region, picks) is some(problem) { fail problem }
 
   searcher = Searcher(network, Grid(region, settings.spacing_km), settings.tolerance)
-  var supply = Pool { picks }, events = List<Event>()
+  var supply = Pool(picks), events = List<Event>()
   var sources = Agenda(searcher, supply, settings.min_picks)
   loop {
     invariant every pick: Pick { uses_of(pick, events) == Int(supply.taken.has(pick)) }

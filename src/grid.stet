@@ -108,6 +108,40 @@ pub fn Block.only_node(self) -> Node? {
   Node { row: @rows.first, column: @columns.first, level: @levels.first }
 }
 
+spec fn Run.has(self, index: Int) -> Bool { @first <= index <= @last }
+
+spec fn Block.has(self, node: Node) -> Bool {
+  @rows.has(node.row) and @columns.has(node.column) and @levels.has(node.level)
+}
+
+spec fn Run.is_inside(self, other: Run) -> Bool { other.first <= @first and @last <= other.last }
+
+spec fn Block.is_inside(self, other: Block) -> Bool {
+  @rows.is_inside(other.rows)
+    and @columns.is_inside(other.columns)
+    and @levels.is_inside(other.levels)
+}
+
+// The block is a part of this grid, and one of its nodes is at the place.
+pub spec fn Grid.has(self, block: Block, place: Place) -> Bool {
+  opaque
+  block.is_inside(@whole())
+    and any node: Node { block.has(node) and identical(@place(node), place) }
+}
+
+// Halving a block loses none of its places.
+pub proof fn halves_cover(grid: Grid, block: Block, place: Place) {
+  require grid.has(block, place)
+
+  claim if block.halves() returns [one, other] { grid.has(one, place) or grid.has(other, place) }
+
+  unfold grid.has(block, place)
+  if block.halves() returns [one, other] {
+    unfold grid.has(one, place)
+    unfold grid.has(other, place)
+  }
+}
+
 pub fn Grid.whole(self) -> Block {
   Block {
     rows: Run { first: 0, last: @latitudes.steps },
@@ -160,6 +194,22 @@ pub fn Grid.farthest_km(self, block: Block, place: Place) -> F64 {
   (shallow, deep) = @depth_range(block.levels)
   across = place.epicenter().km_to(circle.center) + circle.radius_km
   across.hypot(max(place.depth_km - shallow, deep - place.depth_km))
+}
+
+// What the proofs about the search take for granted of a place in a block. These two rest on sines
+// and cosines, which the prover can't follow, so grid.tests tries them.
+pub spec fn Grid.bounds_path(self, block: Block, place: Place, station: Point) -> Bool {
+  circle = @footprint(block)
+  km = circle.center.km_to(station)
+  (near, far) = (km - circle.radius_km, km + circle.radius_km)
+  (shallow, deep) = @depth_range(block.levels)
+  near <= place.epicenter().km_to(station) <= far
+    and shallow <= place.depth_km <= deep
+    and (block.only_node() is none or (near == far and shallow == deep))
+}
+
+pub spec fn Grid.bounds_separation(self, block: Block, place: Place, other: Place) -> Bool {
+  other.km_to(place) <= @farthest_km(block, other)
 }
 
 // Adding 360 and taking it away again can round a longitude to just past the region's edge.

@@ -90,3 +90,30 @@ test "halving leads to one node, which is inside the footprint of each block on 
   expect grid.footprint(block) == Circle { center: epicenter, radius_km: 0.0 }
   for circle in circles { expect circle.center.km_to(epicenter) <= circle.radius_km }
 }
+
+fn try_bounds(grid: Grid, block: Block, place: Place, other: Place) {
+  tested claim grid.bounds_path(block, place, other.epicenter())
+  tested claim grid.bounds_separation(block, place, other)
+}
+
+test "each block bounds the distances of its nodes, as the proofs take for granted" (
+  region: Region,
+  spacing_km: Spacing,
+  turns: u64,
+  other: Place,
+) {
+  grid = Grid(region, spacing_km)
+  var blocks: List<Block> = [grid.whole()], block = grid.whole()
+  while block.only_node() is none {
+    block = block.halves()[Int((turns >> (blocks.size % 64)) & 1)]
+    blocks.push(block)
+  }
+
+  // Rounding does the most harm at the place itself, and at the opposite side of the Earth.
+  place = grid.place(block.only_node() else panic("the loop has ended"))
+  longitude = place.longitude + if place.longitude > 0.0 { -180.0 } else { 180.0 }
+  opposite = Place { ..place, latitude: -place.latitude, longitude }
+  for outer in blocks {
+    for site in [other, place, opposite] { try_bounds(grid, outer, place, site) }
+  }
+}

@@ -76,7 +76,13 @@ fn points_of(stations: [Station]) -> Map<Text, Point> fails MisplacedStation {
 
 pub fn Network.position(self, station: Str) -> Point? { try @points.get(station) }
 
-pub fn Network.positions(self) -> List<Point> { @points.values() }
+pub fn Network.positions(self) -> List<Point> {
+  claim every station: Text {
+    if @position(station) is some(point) { result.any(listed => identical(listed, point)) }
+  }
+
+  @points.values()
+}
 
 pub fn Network.times(self, wave: Wave) -> read TravelTable {
   match wave {
@@ -87,5 +93,7 @@ pub fn Network.times(self, wave: Wave) -> read TravelTable {
 
 // Returns none if the station is unknown, or if the wave's table doesn't reach it from there.
 pub fn Network.travel_time(self, place: Place, station: Str, wave: Wave) -> Duration? {
+  claim if result is some(time) { 0s <= time <= 24h }
+
   @times(wave).time(place.epicenter().km_to(try @position(station)), place.depth_km)
 }

@@ -6,7 +6,7 @@ import ./fit { Arrival, Pick }
 pub fn in_order(picks: [Pick]) -> List<Pick> {
   claim every pick: Pick { result.has(pick) == picks.has(pick) }
   claim result.strictly_sorted(comes_before)
-  claim result.all_distinct(pick => pick)
+  claim result.all_distinct(pick => pick) and are_in_time_order(result)
 
   var ordered = picks.sorted_by(pick => (pick.time, pick.station, Int(pick.wave)))
   ordered.dedup()
@@ -25,14 +25,31 @@ pub proof fn has_one_order(picks: [Pick], shuffled: [Pick]) {
   same_members_sorted(in_order(picks), in_order(shuffled), comes_before)
 }
 
+pub spec fn are_in_time_order(picks: [Pick]) -> Bool {
+  every j in 0..picks.size {
+    every i in 0..j { picks[i].time <= picks[j].time }
+  }
+}
+
+pub type Pool { pub readonly picks: List<Pick>, pub readonly taken: Set<Pick> = Set() }
+  claim are_in_time_order(@picks)
+
 // The picks are as `in_order` returns them.
-pub data Pool { picks: List<Pick>, taken: Set<Pick> = Set() }
+pub fn Pool.new(take picks: List<Pick>) -> Pool {
+  proved require are_in_time_order(picks)
+
+  Pool { picks }
+}
+
+pub spec fn Pool.is_free(self, pick: Pick) -> Bool { @picks.has(pick) and not @taken.has(pick) }
 
 pub fn Pool.free(self) -> List<Pick> { @picks.filter(pick => not @taken.has(pick)) }
 
 // The range includes both ends.
 pub fn Pool.free_between(self, from: Moment, to: Moment) -> List<Pick> {
-  claim every pick in result { @picks.has(pick) and not @taken.has(pick) }
+  claim every pick: Pick {
+    result.has(pick) == (@is_free(pick) and from <= pick.time <= to)
+  }
 
   first = @picks.partition_point(pick => pick.time < from)
   end = @picks.partition_point(pick => pick.time <= to)

@@ -6,6 +6,8 @@
 //
 // At each node, the start times that count are those that make some pick exactly on time. A score
 // is a sum of peaks, so no other start time has a higher one.
+part proofs/search
+
 import ./earth { Place, Point }
 import ./fit { Pick, Source, Tolerance }
 import ./grid { Block, Grid, Node, Run }
@@ -44,31 +46,96 @@ pub type Searcher {
   pub readonly grid: Grid,
   envelopes: Map<Run, List<Envelope>>,
 }
+  claim every levels, pair in @envelopes { are_envelopes(pair, @network, @grid, levels) }
+  claim 0s <= @longest_travel <= 24h and is_longest(@longest_travel, @network, @grid)
+
+// The proofs that the search misses nothing start from this, which is only tested: a block's
+// footprint and depths do hold its nodes.
+pub spec fn geometry_holds(network: Network, grid: Grid) -> Bool {
+  opaque
+  every block: Block, place: Place {
+    if grid.has(block, place) {
+      (every other: Place { grid.bounds_separation(block, place, other) }) and every station: Text {
+        if network.position(station) is some(point) { grid.bounds_path(block, place, point) }
+      }
+    }
+  }
+}
 
 // Both of the network's tables have to cover the grid's depths.
 pub fn Searcher.new(network: Network, grid: Grid, tolerance: Tolerance) -> Searcher {
+  claim identical(result.network, network)
+    and identical(result.grid, grid)
+    and result.tolerance == tolerance
+
   var envelopes = Map<Run, List<Envelope>>(), runs: List<Run> = [grid.whole().levels]
   while runs.pop() is some(levels) {
+    invariant every done, pair in envelopes { are_envelopes(pair, network, grid, done) }
+
     (shallow, deep) = grid.depth_range(levels)
     envelopes[levels] = Wave.all.map(wave => network.times(wave).envelope(shallow, deep))
     if not levels.is_single() { runs.extend(levels.halves()) }
   }
 
+  widest = envelopes.get(grid.whole().levels) else panic("it was the first run")
+  longest_travel = longest_time(network, grid, widest)
+  Searcher { network, tolerance, longest_travel, grid, envelopes }
+}
+
+fn longest_time(network: Network, grid: Grid, envelopes: [Envelope]) -> Duration {
+  proved require are_envelopes(envelopes, network, grid, grid.whole().levels)
+
+  claim 0s <= result <= 24h and is_longest(result, network, grid)
+
   circle = grid.footprint(grid.whole())
-  var longest_travel = 0s
-  for envelope in envelopes.get(grid.whole().levels) else panic("it was the first run") {
-    for position in network.positions() {
-      km = circle.center.km_to(position)
-      (_, most) = envelope.bounds(km - circle.radius_km, km + circle.radius_km) else continue
-      longest_travel = max(longest_travel, most)
+  positions = network.positions()
+  var longest = 0s
+  for done, position in positions {
+    invariant 0s <= longest <= 24h
+    invariant every point in positions[..done], wave: Wave {
+      is_longest_to(longest, network, grid, point, wave)
+    }
+
+    km = circle.center.km_to(position)
+    for index, wave in Wave.all {
+      invariant 0s <= longest <= 24h
+      invariant every point in positions[..done], other: Wave {
+        is_longest_to(longest, network, grid, point, other)
+      }
+
+      invariant every other in Wave.all[..index] {
+        is_longest_to(longest, network, grid, position, other)
+      }
+
+      bounds = envelopes[Int(wave)].bounds(km - circle.radius_km, km + circle.radius_km)
+      if bounds is some((_, most)) { longest = max(longest, most) }
+      prove every place: Place {
+        if is_path(grid, grid.whole(), place, position) {
+          is_within(time_to(network, place, position, wave), bounds)
+        }
+      } by {
+        block_bounds_hold(network, grid, grid.whole(), place, position, wave, envelopes)
+      }
     }
   }
 
-  Searcher { network, tolerance, longest_travel, grid, envelopes }
+  longest
 }
 
 // Returns the free picks that a source could explain if it started in this range of times.
 pub fn Searcher.free_near(self, pool: Pool, from: Moment, to: Moment) -> List<Pick> {
+  claim every pick in result { pool.is_free(pick) }
+  claim if geometry_holds(@network, @grid) {
+    every source: Source, pick: Pick {
+      if @grid.has(@grid.whole(), source.place)
+          and from <= source.time <= to
+          and pool.is_free(pick)
+          and fit.is_close(@network, source, pick, @tolerance) {
+        result.has(pick)
+      }
+    }
+  }
+
   pool.free_between(from - @tolerance, to + @longest_travel + @tolerance)
 }
 
