@@ -7,20 +7,24 @@
 // of its way.
 //
 // The windows only affect speed: the order is the same as if every search covered the whole record.
-import ./fit { Arrival, Pick, Source }
+import ./fit { Candidate, Pick }
 import ./pool { Pool }
 import ./search { Goal, Searcher }
 
 // `best` is the window's best source, if that has been found. The ceiling is then its score.
 type Window { start: Moment, ceiling: Duration, best: Candidate? = none }
-pub data Candidate { source: Source, arrivals: List<Arrival> }
 
 // The source is inside the region, and explains enough of the pool's picks.
-pub spec fn Candidate.qualifies(self, searcher: Searcher, picks: [Pick], min_picks: Int) -> Bool {
-  searcher.grid.region.contains(@source.place)
-    and fit.explains(searcher.network, @source, @arrivals, searcher.tolerance)
-    and @arrivals.size >= min_picks
-    and @arrivals.all(arrival => picks.has(arrival.pick))
+pub spec fn qualifies(
+  candidate: Candidate,
+  searcher: Searcher,
+  picks: [Pick],
+  min_picks: Int,
+) -> Bool {
+  searcher.grid.region.contains(candidate.source.place)
+    and fit.explains(searcher.network, candidate.source, candidate.arrivals, searcher.tolerance)
+    and candidate.arrivals.size >= min_picks
+    and candidate.arrivals.all(arrival => picks.has(arrival.pick))
 }
 
 // As in the search, a tie goes to the earlier start time.
@@ -30,7 +34,7 @@ pub type Agenda { windows: Heap<Window>, width: Duration, pub readonly min_picks
 
 pub spec fn Agenda.is_sound(self, searcher: Searcher, picks: [Pick]) -> Bool {
   every window in @windows.items() {
-    if window.best is some(best) { best.qualifies(searcher, picks, @min_picks) }
+    if window.best is some(best) { qualifies(best, searcher, picks, @min_picks) }
   }
 }
 
@@ -61,7 +65,7 @@ pub fn Agenda.next(edit self, searcher: Searcher, pool: Pool) -> Candidate? {
 
   claim @min_picks == old @min_picks and @is_sound(searcher, pool.picks)
   claim if result is some(best) {
-    best.qualifies(searcher, pool.picks, @min_picks)
+    qualifies(best, searcher, pool.picks, @min_picks)
       and best.arrivals.all(arrival => not pool.taken.has(arrival.pick))
   }
 
@@ -84,7 +88,7 @@ pub fn Agenda.next(edit self, searcher: Searcher, pool: Pool) -> Candidate? {
 // left.
 fn Agenda.searched(self, window: Window, searcher: Searcher, pool: Pool) -> Window? {
   claim if result is some(lower) and lower.best is some(best) {
-    best.qualifies(searcher, pool.picks, @min_picks)
+    qualifies(best, searcher, pool.picks, @min_picks)
   }
 
   // Among low scores, it's the number of picks that rules cells out, so one search covers them all.

@@ -1,4 +1,4 @@
-import ./fit { Pick }
+import ./fit { Source }
 import ./grid { Grid, Region }
 import ./network { Network }
 import ./pool

@@ -1,6 +1,6 @@
 // The library's entry point, which sorts picks into events.
-import ./agenda { Agenda, Candidate }
-import ./fit { Arrival, Pick, Source }
+import ./agenda { Agenda }
+import ./fit { Arrival, Candidate, Pick, Source }
 import ./grid { Grid, Region }
 import ./network { Network, Wave }
 import ./pool { Pool }

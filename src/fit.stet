@@ -24,6 +24,9 @@ pub data Source { place: Place, time: Moment }
 // The residual is the pick's timing error: how much later it is than the source predicts.
 pub data Arrival { pick: Pick, residual: Duration }
 
+// A source, with picks that it explains.
+pub data Candidate { source: Source, arrivals: List<Arrival> }
+
 pub spec fn has_one_per_station_and_wave(arrivals: [Arrival]) -> Bool {
   arrivals.all_distinct(arrival => (arrival.pick.station, arrival.pick.wave))
 }

@@ -9,7 +9,7 @@
 part proofs/search
 
 import ./earth { Place, Point }
-import ./fit { Pick, Source, Tolerance }
+import ./fit { Arrival, Pick, Source, Tolerance }
 import ./grid { Block, Grid, Node, Run }
 import ./network { Network, Wave }
 import ./pool { Pool }
@@ -143,9 +143,10 @@ pub fn Searcher.free_near(self, pool: Pool, from: Moment, to: Moment) -> List<Pi
 pub fn Searcher.best_fit(self, picks: [Pick], goal: Goal) -> Fit? {
   claim if result is some(found) { @grid.region.contains(found.source.place) }
 
-  var search = Search { searcher: self, readings: @readings(picks, goal), goal }
-  search.visit(search.whole_cell())
-  search.best
+  search = Search { searcher: self, readings: @readings(picks, goal), goal }
+  var best: Fit? = none
+  search.visit(search.whole_cell(), edit best)
+  best
 }
 
 // A pick as the search needs it. A channel is one wave at one station.
@@ -156,12 +157,26 @@ type Reading {
   station: Int,
   channel: Int,
   is_incumbents: Bool,
+  pick: ProofOnly<Pick>,
 }
 
 // Returns the picks sorted by channel, which also puts each station's together.
 fn Searcher.readings(self, picks: [Pick], goal: Goal) -> List<Reading> {
+  claim are_readings(result, @network, goal)
+  claim every pick in picks { result.any(reading => reading.pick == pick) }
+
   var numbers = Map<Text, Int>(), readings = List<Reading>()
-  for pick in picks {
+  for done, pick in picks {
+    invariant readings.size == done and every i in 0..done { readings[i].pick == picks[i] }
+    invariant every reading in readings {
+      is_reading(reading, @network, goal) and numbers.get(reading.pick.station) == reading.station
+    }
+
+    invariant every _, number in numbers { 0 <= number < numbers.size }
+    invariant every a: Text, b: Text {
+      if numbers.get(a) is some(number) and numbers.get(b) == number { a == b }
+    }
+
     position = @network.position(pick.station) else panic("the picks' stations are known")
     station = numbers.get_or_insert(pick.station, numbers.size)
     channel = station * Wave.all.size + Int(pick.wave)
@@ -173,6 +188,7 @@ fn Searcher.readings(self, picks: [Pick], goal: Goal) -> List<Reading> {
       station,
       channel,
       is_incumbents,
+      pick: proof_only(pick),
     })
   }
 
@@ -194,13 +210,13 @@ type Cell { block: Block, from: Moment, to: Moment, leads: List<Lead>, promise: 
 // The most that any source in a cell could achieve. For one node and start time, it's exact.
 type Promise { score: Duration = 0s, picks: Int = 0, shared_picks: Int = 0 }
 
-type Search { searcher: read Searcher, readings: List<Reading>, goal: Goal, best: Fit? = none }
-  claim if @best is some(best) { @searcher.grid.region.contains(best.source.place) }
+type Search { searcher: read Searcher, readings: List<Reading>, goal: Goal }
+  claim are_readings(@readings, @searcher.network, @goal)
 
-fn Search.visit(edit self, cell: Cell) {
-  claim identical(self, Search { ..old self, best: @best })
+fn Search.visit(self, cell: Cell, edit best: Fit?) {
+  claim @improves(best, old best)
 
-  if not @is_worth(cell.promise, cell.from) or @is_too_close(cell.block) { return }
+  if not @is_worth(cell.promise, cell.from, best) or @is_too_close(cell.block) { return }
 
   // Halving the times only helps while their range is wider than the doubt about travel times.
   halves = if cell.to - cell.from > max(cell.mean_spread(), @searcher.tolerance / 8) {
@@ -210,7 +226,7 @@ fn Search.visit(edit self, cell: Cell) {
       @cell(cell.block, middle + 1us, cell.to, cell.leads),
     ]
   } else if cell.block.only_node() is some(node) {
-    return @try_node(node, cell)
+    return @try_node(node, cell, edit best)
   } else {
     [one, other] = cell.block.halves()
     [
@@ -221,20 +237,20 @@ fn Search.visit(edit self, cell: Cell) {
 
   // A good fit that's found early rules out more of the rest.
   first = Int(halves[1].promise.score > halves[0].promise.score)
-  @visit(halves[first])
-  @visit(halves[1 - first])
+  @visit(halves[first], edit best)
+  @visit(halves[1 - first], edit best)
 }
 
 // Something that only equals the best so far is worth a look if it starts early enough to win the
 // tie.
-fn Search.is_worth(self, promise: Promise, from: Moment) -> Bool {
+fn Search.is_worth(self, promise: Promise, from: Moment, best: Fit?) -> Bool {
   if @goal.rival_to is some(incumbent) and promise.shared_picks * 2 <= incumbent.picks.size {
     return false
   }
 
   if promise.picks < @goal.min_picks or promise.score < @goal.min_score { return false }
-  some(best) = @best else return true
-  (-promise.score, from) <= (-best.score, best.source.time)
+  leader = best else return true
+  (-promise.score, from) <= (-leader.score, leader.source.time)
 }
 
 // Returns true if no node of the block is far enough away to be a rival. For one node, it's exact.
@@ -243,12 +259,16 @@ fn Search.is_too_close(self, block: Block) -> Bool {
   @searcher.grid.farthest_km(block, incumbent.place) < incumbent.separation_km
 }
 
-fn Search.try_node(edit self, node: Node, cell: Cell) {
+fn Search.try_node(self, node: Node, cell: Cell, edit best: Fit?) {
+  claim @improves(best, old best)
+
   for lead in cell.leads {
+    invariant @improves(best, old best)
+
     time = lead.earliest
     if not cell.from <= time <= cell.to { continue }
     promise = @promise(cell.leads, time, time)
-    if not @is_worth(promise, time) { continue }
+    if not @is_worth(promise, time, best) { continue }
 
     found = Fit {
       source: Source { place: @searcher.grid.place(node), time },
@@ -256,8 +276,8 @@ fn Search.try_node(edit self, node: Node, cell: Cell) {
       score: promise.score,
     }
 
-    if @best is some(best) and not found.beats(best) { continue }
-    @best = found
+    if best is some(leader) and not found.beats(leader) { continue }
+    best = found
   }
 }
 
@@ -299,8 +319,16 @@ fn Search.leads_from(self, block: Block, wider: [Lead]) -> List<Lead> {
 
 // Each channel counts once, by its closest lead.
 fn Search.promise(self, leads: [Lead], from: Moment, to: Moment) -> Promise {
+  claim result.is_tally(@tally(leads, from, to))
+
   var promise = Promise {}, channel = -1, counted = 0s
-  for lead in leads {
+  for done, lead in leads {
+    spec so_far = @tally(leads[..done], from, to)
+
+    invariant promise.is_tally(so_far)
+      and channel == so_far.channel
+      and counted.micros() == so_far.counted
+
     error = lead.least_error(from, to)
     if error > @searcher.tolerance { continue }
     promise.shared_picks += Int(@readings[lead.reading].is_incumbents)

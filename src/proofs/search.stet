@@ -84,3 +84,150 @@ proof fn block_bounds_hold(
     km + circle.radius_km,
   )
 }
+
+spec fn is_reading(reading: Reading, network: Network, goal: Goal) -> Bool {
+  reading.time == reading.pick.time
+    and reading.wave == reading.pick.wave
+    and identical(network.position(reading.pick.station), some(reading.position))
+    and reading.station >= 0
+    and reading.channel == reading.station * 2 + Int(reading.wave)
+    and reading.is_incumbents
+      == (goal.rival_to is some(incumbent) and incumbent.picks.has(reading.pick))
+}
+
+spec fn are_readings(readings: [Reading], network: Network, goal: Goal) -> Bool {
+  readings.all(reading => is_reading(reading, network, goal))
+    and every a in readings, b in readings {
+      if a.station == b.station { a.pick.station == b.pick.station }
+    }
+}
+
+// What `Search.promise` has added up so far, in microseconds and with no limit.
+spec data Tally {
+  score: Int = 0,
+  picks: Int = 0,
+  shared_picks: Int = 0,
+  channel: Int = -1,
+  counted: Int = 0,
+}
+
+spec fn Search.tally(self, leads: [Lead], from: Moment, to: Moment) -> Tally {
+  claim 0 <= result.counted <= result.score and result.counted <= @searcher.tolerance.micros()
+  claim result.shared_picks >= 0 and result.picks >= Int(result.channel != -1)
+
+  lead = leads.last() else return Tally {}
+  before = @tally(leads[..leads.size - 1], from, to)
+  credit = @searcher.tolerance.micros() - lead.least_error(from, to).micros()
+  if credit < 0 { return before }
+  counted = if lead.channel == before.channel { before.counted } else { 0 }
+  Tally {
+    score: before.score + max(credit - counted, 0),
+    picks: before.picks + Int(lead.channel != before.channel),
+    shared_picks: before.shared_picks
+      + Int(@readings.get(lead.reading) is some(it) and it.is_incumbents),
+    channel: lead.channel,
+    counted: max(credit, counted),
+  }
+}
+
+spec fn Promise.is_tally(self, tally: Tally) -> Bool {
+  @score.micros() == min(tally.score, fit.max_score)
+    and @picks == tally.picks
+    and @shared_picks == tally.shared_picks
+}
+
+// The lead is the pick's, and allows it a timing error this small.
+spec fn Search.allows(
+  self,
+  lead: Lead,
+  pick: Pick,
+  error: Duration,
+  from: Moment,
+  to: Moment,
+) -> Bool {
+  @readings.get(lead.reading) is some(reading)
+    and reading.pick == pick
+    and reading.channel == lead.channel
+    and lead.least_error(from, to) <= error <= @searcher.tolerance
+}
+
+spec fn Search.is_off_channel(self, arrivals: [Arrival], channel: Int) -> Bool {
+  every arrival in arrivals, reading in @readings {
+    if reading.pick == arrival.pick { reading.channel != channel }
+  }
+}
+
+// A tally is at least the size and the score of any arrivals that its leads allow.
+pub proof fn tally_bounds_score(
+  search: Search,
+  leads: [Lead],
+  from: Moment,
+  to: Moment,
+  arrivals: [Arrival],
+) {
+  require fit.has_one_per_station_and_wave(arrivals)
+  require every arrival in arrivals {
+    leads.any(lead => search.allows(lead, arrival.pick, arrival.residual.abs(), from, to))
+  }
+
+  decreases leads.size
+
+  spec tally = search.tally(leads, from, to)
+  spec score = fit.exact_score(arrivals, search.searcher.tolerance)
+
+  claim tally.picks >= arrivals.size and tally.score >= score
+  claim if tally.channel != -1 and search.is_off_channel(arrivals, tally.channel) {
+    tally.picks > arrivals.size and tally.score >= score + tally.counted
+  }
+
+  if leads.last() is some(lead) {
+    earlier = leads[..leads.size - 1]
+    served = arrivals.find_where(it => search.allows(lead, it.pick, it.residual.abs(), from, to))
+    if served is some(at) {
+      prove search.is_off_channel(arrivals.without(at), lead.channel)
+      prove not search.is_off_channel(arrivals, lead.channel)
+      tally_bounds_score(search, earlier, from, to, arrivals.without(at))
+    } else {
+      tally_bounds_score(search, earlier, from, to, arrivals)
+    }
+  }
+}
+
+pub proof fn tally_bounds_share(
+  search: Search,
+  leads: [Lead],
+  from: Moment,
+  to: Moment,
+  shared: [Pick],
+) {
+  require shared.all_distinct(pick => pick)
+  require every pick in shared {
+    search.goal.rival_to is some(incumbent)
+      and incumbent.picks.has(pick)
+      and leads.any(lead => search.allows(lead, pick, search.searcher.tolerance, from, to))
+  }
+
+  decreases leads.size
+
+  claim search.tally(leads, from, to).shared_picks >= shared.size
+
+  if leads.last() is some(lead) {
+    earlier = leads[..leads.size - 1]
+    served =
+      shared.find_where(pick => search.allows(lead, pick, search.searcher.tolerance, from, to))
+    if served is some(at) {
+      tally_bounds_share(search, earlier, from, to, shared.without(at))
+    } else {
+      tally_bounds_share(search, earlier, from, to, shared)
+    }
+  }
+}
+
+// The best so far is only ever replaced by one in the region that scores at least as well.
+spec fn Search.improves(self, best: Fit?, earlier: Fit?) -> Bool {
+  identical(best, earlier)
+    or (best is some(leader)
+      and @searcher.grid.region.contains(leader.source.place)
+      and leader.score >= 0s
+      and leader.score >= (earlier?.score else 0s))
+}
