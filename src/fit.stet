@@ -130,6 +130,10 @@ pub spec fn exact_score(arrivals: [Arrival], tolerance: Duration) -> Int {
   arrivals.sum(arrival => tolerance.micros() - arrival.residual.abs().micros())
 }
 
+pub spec fn Candidate.score(self, tolerance: Duration) -> Int {
+  min(exact_score(@arrivals, tolerance), max_score)
+}
+
 pub fn score(arrivals: [Arrival], tolerance: Tolerance) -> Duration {
   claim if arrivals.all(arrival => -tolerance <= arrival.residual <= tolerance) {
     0s <= result and result.micros() == min(exact_score(arrivals, tolerance), max_score)

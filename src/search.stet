@@ -9,7 +9,7 @@
 part proofs/search
 
 import ./earth { Place, Point }
-import ./fit { Arrival, Pick, Source, Tolerance }
+import ./fit { Arrival, Candidate, Pick, Source, Tolerance }
 import ./grid { Block, Grid, Node, Run }
 import ./network { Network, Wave }
 import ./pool { Pool }
@@ -139,13 +139,64 @@ pub fn Searcher.free_near(self, pool: Pool, from: Moment, to: Moment) -> List<Pi
   pool.free_between(from - @tolerance, to + @longest_travel + @tolerance)
 }
 
+// The source is one of those that count: it's at a node, and makes some pick exactly on time.
+pub spec fn is_tried(
+  candidate: Candidate,
+  network: Network,
+  grid: Grid,
+  tolerance: Duration,
+) -> Bool {
+  grid.has(grid.whole(), candidate.source.place)
+    and fit.explains(network, candidate.source, candidate.arrivals, tolerance)
+    and candidate.arrivals.any(arrival => arrival.residual == 0s)
+}
+
+// The incumbent's picks that are within the tolerance of another source.
+pub spec fn Searcher.shared_picks(self, incumbent: Incumbent, source: Source) -> [Pick] {
+  incumbent.picks.items()
+    .map(entry => entry.key)
+    .filter(pick => fit.is_close(@network, source, pick, @tolerance))
+}
+
+// The candidate meets the goal, using only these picks.
+pub spec fn Searcher.accepts(self, candidate: Candidate, picks: [Pick], goal: Goal) -> Bool {
+  is_tried(candidate, @network, @grid, @tolerance)
+    and candidate.arrivals.all(arrival => picks.has(arrival.pick))
+    and goal.from <= candidate.source.time <= goal.to
+    and candidate.arrivals.size >= goal.min_picks
+    and candidate.score(@tolerance) >= goal.min_score.micros()
+    and if goal.rival_to is some(incumbent) {
+      shared = @shared_picks(incumbent, candidate.source)
+      incumbent.place.km_to(candidate.source.place) >= incumbent.separation_km
+        and shared.size * 2 > incumbent.picks.size
+        and shared.all(pick => picks.has(pick))
+    } else {
+      true
+    }
+}
+
 // Returns the best source that meets the goal. The picks have to be from known stations.
 pub fn Searcher.best_fit(self, picks: [Pick], goal: Goal) -> Fit? {
   claim if result is some(found) { @grid.region.contains(found.source.place) }
 
+  // If any source meets the goal, one is found that scores at least as well.
+  claim every candidate: Candidate {
+    if geometry_holds(@network, @grid) and @accepts(candidate, picks, goal) {
+      result is some(found) and found.score.micros() >= candidate.score(@tolerance)
+    }
+  }
+
   search = Search { searcher: self, readings: @readings(picks, goal), goal }
   var best: Fit? = none
   search.visit(search.whole_cell(), edit best)
+  prove every candidate: Candidate {
+    if geometry_holds(@network, @grid) and @accepts(candidate, picks, goal) {
+      search.wants(candidate) and search.matches(best, candidate)
+    }
+  } by {
+    unfold search.wants(candidate)
+  }
+
   best
 }
 
@@ -215,6 +266,18 @@ type Search { searcher: read Searcher, readings: List<Reading>, goal: Goal }
 
 fn Search.visit(self, cell: Cell, edit best: Fit?) {
   claim @improves(best, old best)
+  claim every candidate: Candidate {
+    if @wants(candidate) and @holds(cell, candidate.source) { @matches(best, candidate) }
+  }
+
+  prove every candidate: Candidate {
+    if @wants(candidate) and @holds(cell, candidate.source) {
+      @admits(cell.promise, candidate) and @may_be_far(cell.block)
+    }
+  } by {
+    promise_admits(self, cell.leads, cell.block, cell.from, cell.to, candidate)
+    block_may_be_far(self, cell.block, candidate)
+  }
 
   if not @is_worth(cell.promise, cell.from, best) or @is_too_close(cell.block) { return }
 
@@ -229,10 +292,24 @@ fn Search.visit(self, cell: Cell, edit best: Fit?) {
     return @try_node(node, cell, edit best)
   } else {
     [one, other] = cell.block.halves()
+    prove every place: Place {
+      if @searcher.grid.has(cell.block, place) {
+        @searcher.grid.has(one, place) or @searcher.grid.has(other, place)
+      }
+    } by {
+      grid.halves_cover(@searcher.grid, cell.block, place)
+    }
+
     [
       @cell(one, cell.from, cell.to, @leads_from(one, cell.leads)),
       @cell(other, cell.from, cell.to, @leads_from(other, cell.leads)),
     ]
+  }
+
+  prove every candidate: Candidate {
+    if @wants(candidate) and @holds(cell, candidate.source) {
+      @holds(halves[0], candidate.source) or @holds(halves[1], candidate.source)
+    }
   }
 
   // A good fit that's found early rules out more of the rest.
@@ -244,6 +321,10 @@ fn Search.visit(self, cell: Cell, edit best: Fit?) {
 // Something that only equals the best so far is worth a look if it starts early enough to win the
 // tie.
 fn Search.is_worth(self, promise: Promise, from: Moment, best: Fit?) -> Bool {
+  claim every candidate: Candidate {
+    if not result and @admits(promise, candidate) { @matches(best, candidate) }
+  }
+
   if @goal.rival_to is some(incumbent) and promise.shared_picks * 2 <= incumbent.picks.size {
     return false
   }
@@ -260,14 +341,42 @@ fn Search.is_too_close(self, block: Block) -> Bool {
 }
 
 fn Search.try_node(self, node: Node, cell: Cell, edit best: Fit?) {
-  claim @improves(best, old best)
+  proved require cell.block.only_node() is not none
 
-  for lead in cell.leads {
+  claim @improves(best, old best)
+  claim every candidate: Candidate {
+    if @wants(candidate) and @holds(cell, candidate.source) { @matches(best, candidate) }
+  }
+
+  prove every candidate: Candidate {
+    if @wants(candidate) and @holds(cell, candidate.source) {
+      cell.leads.any(lead => lead.earliest == candidate.source.time)
+    }
+  } by {
+    some_lead_is_on_time(self, cell.leads, cell.block, candidate)
+  }
+
+  for done, lead in cell.leads {
     invariant @improves(best, old best)
+    invariant every candidate: Candidate {
+      if @wants(candidate)
+          and @holds(cell, candidate.source)
+          and cell.leads[..done].any(tried => tried.earliest == candidate.source.time) {
+        @matches(best, candidate)
+      }
+    }
 
     time = lead.earliest
     if not cell.from <= time <= cell.to { continue }
     promise = @promise(cell.leads, time, time)
+    prove every candidate: Candidate {
+      if @wants(candidate) and @holds(cell, candidate.source) and candidate.source.time == time {
+        @admits(promise, candidate)
+      }
+    } by {
+      promise_admits(self, cell.leads, cell.block, time, time, candidate)
+    }
+
     if not @is_worth(promise, time, best) { continue }
 
     found = Fit {
@@ -282,6 +391,10 @@ fn Search.try_node(self, node: Node, cell: Cell, edit best: Fit?) {
 }
 
 fn Search.whole_cell(self) -> Cell {
+  claim every candidate: Candidate {
+    if @wants(candidate) { @holds(result, candidate.source) }
+  }
+
   block = @searcher.grid.whole()
   all = List.filled_by(@readings.size, reading => {
     Lead { reading, channel: @readings[reading].channel, earliest: @goal.from, latest: @goal.to }
@@ -291,26 +404,70 @@ fn Search.whole_cell(self) -> Cell {
 }
 
 fn Search.cell(self, block: Block, from: Moment, to: Moment, leads: [Lead]) -> Cell {
+  claim result.block == block and result.from == from and result.to == to
+  claim result.promise.is_tally(@tally(result.leads, from, to))
+  claim every source: Source {
+    if @follows(leads, block, source) and from <= source.time <= to {
+      @follows(result.leads, block, source)
+    }
+  }
+
   kept = leads.filter(lead => lead.least_error(from, to) <= @searcher.tolerance)
   Cell { block, from, to, promise: @promise(kept, from, to), leads: kept }
 }
 
 // Narrows the leads of a larger block to a block inside it.
 fn Search.leads_from(self, block: Block, wider: [Lead]) -> List<Lead> {
+  claim every source: Source {
+    if geometry_holds(@searcher.network, @searcher.grid)
+        and @searcher.grid.has(block, source.place)
+        and @keeps(wider, source) {
+      @follows(result, block, source)
+    }
+  }
+
   circle = @searcher.grid.footprint(block)
   envelopes = @searcher.envelopes.get(block.levels) else panic("every run has its envelopes")
   var leads = List<Lead>(), station = -1, km = 0.0
   leads.reserve(wider.size)
-  for lead in wider {
+  for done, lead in wider {
+    invariant every reading in @readings {
+      if reading.station == station { identical(km, circle.center.km_to(reading.position)) }
+    }
+
+    invariant if wider.all(it => @is_lead(it)) { leads.all(it => @is_lead(it)) }
+    invariant every narrow in leads, place: Place {
+      if @is_searched(block, place) { @brackets(narrow, block, place) }
+    }
+
+    invariant every wide in wider[..done], place: Place {
+      if @is_searched(block, place) and @on_time_from(wide.reading, place) is not none {
+        leads.any(narrow => narrow.reading == wide.reading)
+      }
+    }
+
     reading = @readings[lead.reading]
     if reading.station != station {
       (station, km) = (reading.station, circle.center.km_to(reading.position))
     }
 
-    (least, most) = envelopes[Int(reading.wave)].bounds(
-      km - circle.radius_km,
-      km + circle.radius_km,
-    ) else continue
+    bounds = envelopes[Int(reading.wave)].bounds(km - circle.radius_km, km + circle.radius_km)
+    prove every place: Place {
+      if @is_searched(block, place)
+          and @searcher.network.travel_time(place, reading.pick.station, reading.wave)
+            is some(time) {
+        bounds is some((least, most))
+          and least <= time <= most
+          and (block.only_node() is none or most == time)
+      }
+    } by {
+      path_is_bounded(@searcher.network, @searcher.grid, block, place, reading.pick.station)
+      block_bounds_hold(
+        @searcher.network, @searcher.grid, block, place, reading.position, reading.wave, envelopes,
+      )
+    }
+
+    (least, most) = bounds else continue
     leads.push(Lead { ..lead, earliest: reading.time - most, latest: reading.time - least })
   }
 

@@ -158,7 +158,7 @@ spec fn Search.is_off_channel(self, arrivals: [Arrival], channel: Int) -> Bool {
 }
 
 // A tally is at least the size and the score of any arrivals that its leads allow.
-pub proof fn tally_bounds_score(
+proof fn tally_bounds_score(
   search: Search,
   leads: [Lead],
   from: Moment,
@@ -193,7 +193,7 @@ pub proof fn tally_bounds_score(
   }
 }
 
-pub proof fn tally_bounds_share(
+proof fn tally_bounds_share(
   search: Search,
   leads: [Lead],
   from: Moment,
@@ -230,4 +230,150 @@ spec fn Search.improves(self, best: Fit?, earlier: Fit?) -> Bool {
       and @searcher.grid.region.contains(leader.source.place)
       and leader.score >= 0s
       and leader.score >= (earlier?.score else 0s))
+}
+
+proof fn path_is_bounded(network: Network, grid: Grid, block: Block, place: Place, station: Text) {
+  require geometry_holds(network, grid), grid.has(block, place)
+
+  claim if network.position(station) is some(point) { grid.bounds_path(block, place, point) }
+
+  unfold geometry_holds(network, grid)
+}
+
+// The search has to find this candidate, or one that's as good.
+spec fn Search.wants(self, candidate: Candidate) -> Bool {
+  opaque
+  geometry_holds(@searcher.network, @searcher.grid)
+    and @searcher.accepts(candidate, @readings.map(reading => reading.pick), @goal)
+}
+
+spec fn Search.matches(self, best: Fit?, candidate: Candidate) -> Bool {
+  best is some(leader) and leader.score.micros() >= candidate.score(@searcher.tolerance)
+}
+
+// The promise is at least the candidate's score, and is enough for the goal.
+spec fn Search.admits(self, promise: Promise, candidate: Candidate) -> Bool {
+  promise.score.micros() >= candidate.score(@searcher.tolerance)
+    and promise.score >= @goal.min_score
+    and promise.picks >= @goal.min_picks
+    and not (@goal.rival_to is some(incumbent) and promise.shared_picks * 2 <= incumbent.picks.size)
+}
+
+spec fn Search.may_be_far(self, block: Block) -> Bool {
+  incumbent = @goal.rival_to else return true
+  @searcher.grid.farthest_km(block, incumbent.place) >= incumbent.separation_km
+}
+
+spec fn Search.is_searched(self, block: Block, place: Place) -> Bool {
+  geometry_holds(@searcher.network, @searcher.grid) and @searcher.grid.has(block, place)
+}
+
+spec fn Search.is_lead(self, lead: Lead) -> Bool {
+  @readings.get(lead.reading) is some(reading) and reading.channel == lead.channel
+}
+
+// The start time that makes a reading exactly on time from a place.
+spec fn Search.on_time_from(self, index: Int, place: Place) -> Moment? {
+  pick = (try @readings.get(index)).pick
+  pick.time - try @searcher.network.travel_time(place, pick.station, pick.wave)
+}
+
+spec fn Search.brackets(self, lead: Lead, block: Block, place: Place) -> Bool {
+  time = @on_time_from(lead.reading, place) else return true
+  lead.earliest <= time <= lead.latest and (block.only_node() is none or lead.earliest == time)
+}
+
+// Each reading that's within the source's tolerance has a lead.
+spec fn Search.keeps(self, leads: [Lead], source: Source) -> Bool {
+  leads.all(lead => @is_lead(lead)) and every index, reading in @readings {
+    if fit.is_close(@searcher.network, source, reading.pick, @searcher.tolerance) {
+      leads.any(lead => lead.reading == index)
+    }
+  }
+}
+
+spec fn Search.follows(self, leads: [Lead], block: Block, source: Source) -> Bool {
+  @keeps(leads, source) and leads.all(lead => @brackets(lead, block, source.place))
+}
+
+// The source is one of the cell's, and the cell has lost nothing that the source needs.
+spec fn Search.holds(self, cell: Cell, source: Source) -> Bool {
+  @searcher.grid.has(cell.block, source.place)
+    and cell.from <= source.time <= cell.to
+    and @follows(cell.leads, cell.block, source)
+    and cell.promise.is_tally(@tally(cell.leads, cell.from, cell.to))
+}
+
+proof fn close_pick_has_lead(
+  search: Search,
+  leads: [Lead],
+  block: Block,
+  source: Source,
+  pick: Pick,
+) {
+  require search.follows(leads, block, source)
+  require search.readings.map(reading => reading.pick).has(pick)
+  require fit.is_close(search.searcher.network, source, pick, search.searcher.tolerance)
+
+  claim any lead in leads {
+    search.is_lead(lead)
+      and search.readings[lead.reading].pick == pick
+      and search.brackets(lead, block, source.place)
+  }
+}
+
+proof fn promise_admits(
+  search: Search,
+  leads: [Lead],
+  block: Block,
+  from: Moment,
+  to: Moment,
+  candidate: Candidate,
+) {
+  require search.wants(candidate), search.follows(leads, block, candidate.source)
+  require from <= candidate.source.time <= to
+
+  claim every promise: Promise {
+    if promise.is_tally(search.tally(leads, from, to)) { search.admits(promise, candidate) }
+  }
+
+  unfold search.wants(candidate)
+  prove every arrival in candidate.arrivals {
+    leads.any(lead => search.allows(lead, arrival.pick, arrival.residual.abs(), from, to))
+  } by {
+    close_pick_has_lead(search, leads, block, candidate.source, arrival.pick)
+  }
+
+  tally_bounds_score(search, leads, from, to, candidate.arrivals)
+  if search.goal.rival_to is some(incumbent) {
+    shared = search.searcher.shared_picks(incumbent, candidate.source)
+    prove every pick in shared {
+      leads.any(lead => search.allows(lead, pick, search.searcher.tolerance, from, to))
+    } by {
+      close_pick_has_lead(search, leads, block, candidate.source, pick)
+    }
+
+    tally_bounds_share(search, leads, from, to, shared)
+  }
+}
+
+proof fn block_may_be_far(search: Search, block: Block, candidate: Candidate) {
+  require search.wants(candidate), search.searcher.grid.has(block, candidate.source.place)
+
+  claim search.may_be_far(block)
+
+  unfold search.wants(candidate)
+  unfold geometry_holds(search.searcher.network, search.searcher.grid)
+}
+
+proof fn some_lead_is_on_time(search: Search, leads: [Lead], block: Block, candidate: Candidate) {
+  require search.wants(candidate), search.follows(leads, block, candidate.source)
+  require block.only_node() is not none
+
+  claim leads.any(lead => lead.earliest == candidate.source.time)
+
+  unfold search.wants(candidate)
+  if candidate.arrivals.first_where(arrival => arrival.residual == 0s) is some(on_time) {
+    close_pick_has_lead(search, leads, block, candidate.source, on_time.pick)
+  }
 }
