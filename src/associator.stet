@@ -1,4 +1,6 @@
 // The library's entry point, which sorts picks into events.
+part proofs/associator
+
 import ./agenda { Agenda }
 import ./fit { Arrival, Candidate, Pick, Source }
 import ./grid { Grid, Region }
@@ -49,6 +51,11 @@ pub fn associate(
     every event in result.events { is_sound(event, network, region, picks, settings) }
   }
 
+  // No source explains enough of the noise, and none fits better than an event's own.
+  claim if succeeds {
+    misses_nothing(result, network, Grid(region, settings.spacing_km), picks, settings)
+  }
+
   associate_in_order(network, region, pool.in_order(picks), settings)
 }
 
@@ -91,6 +98,7 @@ spec fn is_sound(
   picks: [Pick],
   settings: Settings,
 ) -> Bool {
+  opaque
   region.contains(event.source.place)
     and fit.explains(network, event.source, event.arrivals, settings.tolerance)
     and event.arrivals.size >= settings.min_picks
@@ -102,6 +110,68 @@ spec fn is_sound(
     } else {
       true
     }
+}
+
+// This starts from `geometry_holds`, which is only tested.
+spec fn misses_nothing(
+  catalog: Catalog,
+  network: Network,
+  grid: Grid,
+  picks: [Pick],
+  settings: Settings,
+) -> Bool {
+  opaque
+  not search.geometry_holds(network, grid)
+    or (is_only_noise(catalog.unassigned, network, grid, settings)
+      and catalog.events.all(
+        event => is_best(event, catalog.events, network, grid, picks, settings)
+      ))
+}
+
+spec fn is_only_noise(
+  unassigned: [Pick],
+  network: Network,
+  grid: Grid,
+  settings: Settings,
+) -> Bool {
+  every other: Candidate {
+    if search.is_tried(other, network, grid, settings.tolerance)
+        and other.arrivals.all(arrival => unassigned.has(arrival.pick)) {
+      other.arrivals.size < settings.min_picks
+    }
+  }
+}
+
+spec fn is_best(
+  event: Event,
+  events: [Event],
+  network: Network,
+  grid: Grid,
+  picks: [Pick],
+  settings: Settings,
+) -> Bool {
+  tolerance = settings.tolerance
+  every other: Candidate {
+    if search.is_tried(other, network, grid, tolerance)
+        and other.arrivals.all(
+          arrival => picks.has(arrival.pick) and is_left_for(event, arrival.pick, events, tolerance)
+        ) {
+      other.arrivals.size < settings.min_picks or other.score(tolerance) <= event.score(tolerance)
+    }
+  }
+}
+
+// The pick is the event's own, or a weaker event's, or noise.
+spec fn is_left_for(event: Event, pick: Pick, events: [Event], tolerance: Duration) -> Bool {
+  event.has(pick) or every other in events {
+    if other.has(pick) { other.score(tolerance) < event.score(tolerance) }
+  }
+}
+
+spec fn Event.has(self, pick: Pick) -> Bool { @arrivals.any(arrival => arrival.pick == pick) }
+
+spec fn Event.score(self, tolerance: Duration) -> Int {
+  Candidate { source: @source, arrivals: @arrivals }.score(tolerance)
 }
 
 fn associate_in_order(
@@ -123,9 +193,15 @@ fn associate_in_order(
     every event in result.events { is_sound(event, network, region, old picks, settings) }
   }
 
+  claim if succeeds {
+    misses_nothing(result, network, Grid(region, settings.spacing_km), old picks, settings)
+  }
+
   if input_problem(network, region, picks) is some(problem) { fail problem }
 
-  searcher = Searcher(network, Grid(region, settings.spacing_km), settings.tolerance)
+  grid = Grid(region, settings.spacing_km)
+  spec is_exact = search.geometry_holds(network, grid)
+  searcher = Searcher(network, grid, settings.tolerance)
   var supply = Pool(picks), events = List<Event>()
   var sources = Agenda(searcher, supply, settings.min_picks)
   loop {
@@ -135,13 +211,17 @@ fn associate_in_order(
     }
 
     invariant events.all(event => is_sound(event, network, region, supply.picks, settings))
-
-    invariant sources.min_picks == settings.min_picks and sources.is_sound(searcher, supply.picks)
+    invariant sources.min_picks == settings.min_picks and sources.is_valid(searcher, supply)
+    invariant if is_exact { are_best_so_far(events, searcher, supply, settings) }
 
     Candidate { source, arrivals } = sources.next(searcher, supply) else break
     status = verdict.judge(searcher, supply, source, arrivals, settings)
+    spec before = supply
     supply.mark_taken(arrivals)
-    events.push(Event { status, source, arrivals })
+    proof agenda.stays_valid(sources, searcher, before, supply)
+    event = Event { status, source, arrivals }
+    proof if is_exact { stay_best(events, event, searcher, before, supply, settings) }
+    events.push(event)
   }
 
   spec found = events
@@ -151,7 +231,12 @@ fn associate_in_order(
     found,
     event => is_sound(event, network, region, supply.picks, settings),
   )
-  Catalog { events, unassigned: supply.free() }
+  catalog = Catalog { events, unassigned: supply.free() }
+  proof if is_exact {
+    nothing_is_missed(catalog, found, searcher, supply, settings)
+  }
+
+  catalog
 }
 
 fn input_problem(network: Network, region: Region, picks: [Pick]) -> InputProblem? {

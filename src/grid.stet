@@ -129,6 +129,10 @@ pub spec fn Grid.has(self, block: Block, place: Place) -> Bool {
     and any node: Node { block.has(node) and identical(@place(node), place) }
 }
 
+pub proof fn whole_has_every_node(grid: Grid, node: Node) {
+  claim if grid.place(node) returns place { grid.has(grid.whole(), place) }
+}
+
 // Halving a block loses none of its places.
 pub proof fn halves_cover(grid: Grid, block: Block, place: Place) {
   require grid.has(block, place)

@@ -122,6 +122,17 @@ fn longest_time(network: Network, grid: Grid, envelopes: [Envelope]) -> Duration
   longest
 }
 
+// Apart from its timing error, a pick comes at most the longest travel time after the start.
+pub proof fn start_is_near(searcher: Searcher, source: Source, arrival: Arrival) {
+  require geometry_holds(searcher.network, searcher.grid)
+  require searcher.grid.has(searcher.grid.whole(), source.place)
+  require fit.is_timed_right(searcher.network, source, arrival)
+
+  claim 0
+    <= arrival.pick.time.micros() - arrival.residual.micros() - source.time.micros()
+    <= searcher.longest_travel.micros()
+}
+
 // Returns the free picks that a source could explain if it started in this range of times.
 pub fn Searcher.free_near(self, pool: Pool, from: Moment, to: Moment) -> List<Pick> {
   claim every pick in result { pool.is_free(pick) }
@@ -177,7 +188,11 @@ pub spec fn Searcher.accepts(self, candidate: Candidate, picks: [Pick], goal: Go
 
 // Returns the best source that meets the goal. The picks have to be from known stations.
 pub fn Searcher.best_fit(self, picks: [Pick], goal: Goal) -> Fit? {
-  claim if result is some(found) { @grid.region.contains(found.source.place) }
+  claim if result is some(found) {
+    @grid.region.contains(found.source.place)
+      and @grid.has(@grid.whole(), found.source.place)
+      and found.score >= goal.min_score
+  }
 
   // If any source meets the goal, one is found that scores at least as well.
   claim every candidate: Candidate {
@@ -385,6 +400,7 @@ fn Search.try_node(self, node: Node, cell: Cell, edit best: Fit?) {
       score: promise.score,
     }
 
+    proof grid.whole_has_every_node(@searcher.grid, node)
     if best is some(leader) and not found.beats(leader) { continue }
     best = found
   }

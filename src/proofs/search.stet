@@ -228,7 +228,8 @@ spec fn Search.improves(self, best: Fit?, earlier: Fit?) -> Bool {
   identical(best, earlier)
     or (best is some(leader)
       and @searcher.grid.region.contains(leader.source.place)
-      and leader.score >= 0s
+      and @searcher.grid.has(@searcher.grid.whole(), leader.source.place)
+      and leader.score >= max(@goal.min_score, 0s)
       and leader.score >= (earlier?.score else 0s))
 }
 
