@@ -13,13 +13,6 @@ import ./fit { Candidate, Pick }
 import ./pool { Pool }
 import ./search { Goal, Searcher }
 
-// The candidate could be the next event: its source counts, and explains enough of the free picks.
-pub spec fn is_open(candidate: Candidate, searcher: Searcher, pool: Pool, min_picks: Int) -> Bool {
-  search.is_tried(candidate, searcher.network, searcher.grid, searcher.tolerance)
-    and candidate.arrivals.size >= min_picks
-    and candidate.arrivals.all(arrival => pool.is_free(arrival.pick))
-}
-
 // `best` is the window's best source, if that has been found. The ceiling is then its score.
 type Window { start: Moment, ceiling: Duration, best: Candidate? = none }
 
@@ -124,12 +117,13 @@ pub fn Agenda.next(edit self, searcher: Searcher, pool: Pool) -> Candidate? {
 
   claim @min_picks == old @min_picks and @is_valid(searcher, pool)
   claim if result is some(best) {
-    is_open(best, searcher, pool, @min_picks) and searcher.grid.region.contains(best.source.place)
+    search.is_open(best, searcher, pool, @min_picks)
+      and searcher.grid.region.contains(best.source.place)
   }
 
   claim every other: Candidate {
     if search.geometry_holds(searcher.network, searcher.grid)
-        and is_open(other, searcher, pool, @min_picks) {
+        and search.is_open(other, searcher, pool, @min_picks) {
       result is some(best) and best.score(searcher.tolerance) >= other.score(searcher.tolerance)
     }
   }

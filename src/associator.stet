@@ -51,7 +51,7 @@ pub fn associate(
     every event in result.events { is_sound(event, network, region, picks, settings) }
   }
 
-  // No source explains enough of the noise, and none fits better than an event's own.
+  // No source explains enough of the noise, outscores an event or is a rival to a located one.
   claim if succeeds {
     misses_nothing(result, network, Grid(region, settings.spacing_km), picks, settings)
   }
@@ -156,9 +156,24 @@ spec fn is_best(
         and other.arrivals.all(
           arrival => picks.has(arrival.pick) and is_left_for(event, arrival.pick, events, tolerance)
         ) {
-      other.arrivals.size < settings.min_picks or other.score(tolerance) <= event.score(tolerance)
+      not outscores(other, event, settings) and not makes_doubtful(other, event, network, settings)
     }
   }
+}
+
+spec fn outscores(other: Candidate, event: Event, settings: Settings) -> Bool {
+  other.arrivals.size >= settings.min_picks
+    and other.score(settings.tolerance) > event.score(settings.tolerance)
+}
+
+spec fn makes_doubtful(
+  other: Candidate,
+  event: Event,
+  network: Network,
+  settings: Settings,
+) -> Bool {
+  event.status is :located
+    and verdict.is_rival(other, event.source, event.arrivals, network, settings)
 }
 
 // The pick is the event's own, or a weaker event's, or noise.

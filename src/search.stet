@@ -162,6 +162,13 @@ pub spec fn is_tried(
     and candidate.arrivals.any(arrival => arrival.residual == 0s)
 }
 
+// The candidate could be the next event: its source counts, and explains enough of the free picks.
+pub spec fn is_open(candidate: Candidate, searcher: Searcher, pool: Pool, min_picks: Int) -> Bool {
+  is_tried(candidate, searcher.network, searcher.grid, searcher.tolerance)
+    and candidate.arrivals.size >= min_picks
+    and candidate.arrivals.all(arrival => pool.is_free(arrival.pick))
+}
+
 // The incumbent's picks that are within the tolerance of another source.
 pub spec fn Searcher.shared_picks(self, incumbent: Incumbent, source: Source) -> [Pick] {
   incumbent.picks.items()

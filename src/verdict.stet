@@ -1,5 +1,7 @@
 // Decides whether the evidence pins an event's location down.
-import ./fit { Arrival, Source }
+part proofs/verdict
+
+import ./fit { Arrival, Candidate, Pick, Source }
 import ./network { Network }
 import ./pool { Pool }
 import ./search { Goal, Incumbent, Searcher }
@@ -9,7 +11,7 @@ import ./settings { Settings }
 pub type Status = located | too_few_stations(found: Int, needed: Int) | ambiguous(Rival)
 
 // A faraway source that fits about as well as the event's own. It doesn't take its picks.
-pub data Rival { source: Source, arrivals: List<Arrival> }
+pub type Rival = Candidate
 
 fn station_count(arrivals: [Arrival]) -> Int {
   Set.of(arrivals.map(arrival => arrival.pick.station)).size
@@ -34,13 +36,43 @@ pub spec fn is_rival(
   network: Network,
   settings: Settings,
 ) -> Bool {
+  opaque
   tolerance = settings.tolerance
   shared = arrivals.count(own => fit.is_close(network, other.source, own.pick, tolerance))
   source.place.km_to(other.source.place) >= settings.separation_km
     and shared * 2 > arrivals.size
     and fit.explains(network, other.source, other.arrivals, tolerance)
-    and fit.score(other.arrivals, tolerance)
-      >= settings.lowest_rival_score(fit.score(arrivals, tolerance))
+    and other.score(tolerance)
+      >= settings.lowest_rival_score(fit.score(arrivals, tolerance)).micros()
+}
+
+// No source that counts is a rival by way of the free picks.
+pub spec fn has_no_rival(
+  source: Source,
+  arrivals: [Arrival],
+  searcher: Searcher,
+  pool: Pool,
+  settings: Settings,
+) -> Bool {
+  opaque
+  every other: Rival {
+    if search.is_open(other, searcher, pool, 1) {
+      not is_rival(other, source, arrivals, searcher.network, settings)
+    }
+  }
+}
+
+pub spec fn is_reported_right(
+  rival: Rival,
+  source: Source,
+  arrivals: [Arrival],
+  searcher: Searcher,
+  pool: Pool,
+  settings: Settings,
+) -> Bool {
+  is_rival(rival, source, arrivals, searcher.network, settings)
+    and searcher.grid.region.contains(rival.source.place)
+    and rival.arrivals.all(arrival => pool.is_free(arrival.pick))
 }
 
 // The event's own picks have to be free still, so that a rival can explain them too.
@@ -52,14 +84,15 @@ pub fn judge(
   settings: Settings,
 ) -> Status {
   proved require searcher.tolerance == settings.tolerance
+  proved require search.is_open(Candidate { source, arrivals }, searcher, pool, 1)
+
+  claim if result is :located and search.geometry_holds(searcher.network, searcher.grid) {
+    has_no_rival(source, arrivals, searcher, pool, settings)
+  }
 
   claim reports_stations(result, arrivals, settings.min_stations)
   claim if result is :ambiguous(rival) {
-    is_rival(rival, source, arrivals, searcher.network, settings)
-      and searcher.grid.region.contains(rival.source.place)
-      and rival.arrivals.all(
-        arrival => pool.picks.has(arrival.pick) and not pool.taken.has(arrival.pick)
-      )
+    is_reported_right(rival, source, arrivals, searcher, pool, settings)
   }
 
   found = station_count(arrivals)
@@ -77,21 +110,29 @@ fn best_rival(
   arrivals: [Arrival],
   settings: Settings,
 ) -> Rival? {
-  // A rival explains some of the event's picks, so its start time can't be far from theirs.
-  reach = searcher.longest_travel + searcher.tolerance * 2
-  goal = Goal {
-    from: source.time - reach,
-    to: source.time + reach,
-    min_picks: 1,
-    min_score: settings.lowest_rival_score(fit.score(arrivals, searcher.tolerance)),
-    rival_to: Incumbent {
-      place: source.place,
-      picks: Set.of(arrivals.map(arrival => arrival.pick)),
-      separation_km: settings.separation_km,
-    },
+  proved require searcher.tolerance == settings.tolerance
+  proved require search.is_open(Candidate { source, arrivals }, searcher, pool, 1)
+
+  claim if result is some(rival) {
+    is_reported_right(rival, source, arrivals, searcher, pool, settings)
   }
 
+  claim if result is none and search.geometry_holds(searcher.network, searcher.grid) {
+    has_no_rival(source, arrivals, searcher, pool, settings)
+  }
+
+  goal = rival_goal(searcher, source, arrivals, settings)
   picks = searcher.free_near(pool, goal.from, goal.to)
+  prove every other: Rival {
+    if search.geometry_holds(searcher.network, searcher.grid)
+        and search.is_open(other, searcher, pool, 1)
+        and is_rival(other, source, arrivals, searcher.network, settings) {
+      searcher.accepts(other, picks, goal)
+    }
+  } by {
+    rival_meets_goal(other, source, arrivals, searcher, pool, settings)
+  }
+
   rival = (try searcher.best_fit(picks, goal)).source
   explained = fit.explain(searcher.network, rival, picks, searcher.tolerance)
   shared = arrivals.count(
@@ -105,4 +146,20 @@ fn best_rival(
   }
 
   Rival { source: rival, arrivals: explained }
+}
+
+fn rival_goal(searcher: Searcher, source: Source, arrivals: [Arrival], settings: Settings) -> Goal {
+  // A rival explains some of the event's picks, so its start time can't be far from theirs.
+  reach = searcher.longest_travel + searcher.tolerance * 2
+  Goal {
+    from: source.time - reach,
+    to: source.time + reach,
+    min_picks: 1,
+    min_score: settings.lowest_rival_score(fit.score(arrivals, searcher.tolerance)),
+    rival_to: Incumbent {
+      place: source.place,
+      picks: Set.of(arrivals.map(arrival => arrival.pick)),
+      separation_km: settings.separation_km,
+    },
+  }
 }

@@ -3,7 +3,7 @@ part of agenda
 
 spec fn is_wanted(candidate: Candidate, searcher: Searcher, pool: Pool, min_picks: Int) -> Bool {
   search.geometry_holds(searcher.network, searcher.grid)
-    and is_open(candidate, searcher, pool, min_picks)
+    and search.is_open(candidate, searcher, pool, min_picks)
 }
 
 spec fn is_in_window(time: Moment, start: Moment, width: Duration) -> Bool {

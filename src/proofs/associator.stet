@@ -3,7 +3,7 @@ part of associator
 
 spec fn outscores_open(event: Event, searcher: Searcher, supply: Pool, settings: Settings) -> Bool {
   every other: Candidate {
-    if agenda.is_open(other, searcher, supply, settings.min_picks) {
+    if search.is_open(other, searcher, supply, settings.min_picks) {
       other.score(settings.tolerance) <= event.score(settings.tolerance)
     }
   }
@@ -35,13 +35,17 @@ proof fn stay_best(
 ) {
   require are_best_so_far(events, searcher, before, settings),
     searcher.tolerance == settings.tolerance
-  require agenda.is_open(
+  require search.is_open(
     Candidate { source: event.source, arrivals: event.arrivals },
     searcher,
     before,
     settings.min_picks,
   )
   require outscores_open(event, searcher, before, settings)
+  require if event.status is :located {
+    verdict.has_no_rival(event.source, event.arrivals, searcher, before, settings)
+  }
+
   require identical(after.picks, before.picks)
   require every pick: Pick {
     after.taken.has(pick) == (before.taken.has(pick) or event.has(pick))
@@ -59,6 +63,7 @@ proof fn stay_best(
     if is_left_for(event, pick, all, tolerance) { not before.taken.has(pick) }
   }
 
+  unfold verdict.has_no_rival(event.source, event.arrivals, searcher, before, settings)
   prove is_best(event, all, searcher.network, searcher.grid, after.picks, settings)
   prove every earlier in events {
     is_best(earlier, all, searcher.network, searcher.grid, after.picks, settings)
@@ -101,7 +106,7 @@ proof fn nothing_is_missed(
   require is_permutation(catalog.events, found)
   require every pick in catalog.unassigned { supply.is_free(pick) }
   require every other: Candidate {
-    not agenda.is_open(other, searcher, supply, settings.min_picks)
+    not search.is_open(other, searcher, supply, settings.min_picks)
   }
 
   claim misses_nothing(catalog, searcher.network, searcher.grid, supply.picks, settings)
