@@ -33,6 +33,8 @@ pub fn as_text(catalog: Catalog) -> Text {
 
 // Says why an event is deferred, or returns none if it isn't.
 fn reason(event: Event) -> Text? {
+  claim (result is none) == (event.status is :located)
+
   match event.status {
     :located => none
     :too_few_stations(found, needed) => "too few stations ({found} of the {needed} needed)"
@@ -76,6 +78,12 @@ pub fn as_json(catalog: Catalog) -> Text {
 }
 
 fn event_item(event: Event) -> EventItem {
+  // A deferred event is never called located, and always comes with its reason and any rival.
+  claim (result.status == "located") == (event.status is :located)
+  claim (result.reason is none) == (event.status is :located)
+  claim (result.rival is not none) == (event.status is :ambiguous(_))
+  claim result.picks.size == event.arrivals.size
+
   EventItem {
     status: if event.status is :located { "located" } else { "deferred" },
     reason: match event.status {

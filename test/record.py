@@ -67,7 +67,15 @@ def make(station_count, quake_count, noise_count, hours):
         for rows in (positions, times, picks):
             rng.shuffle(rows)
     with open("truth.json", "w") as file:
-        json.dump({"quakes": quakes, "picks": picks}, file)
+        json.dump({"stations": stations, "quakes": quakes, "picks": picks}, file)
+
+
+def timing_error(origin, station, pick):
+    """Works from straight paths. The program's table of them, every 2 km, is off by up to 0.1 s."""
+    across = km_between((origin["latitude"], origin["longitude"]), station)
+    picked, started = (datetime.datetime.fromisoformat(it["time"][:-1]) for it in (pick, origin))
+    travel = math.hypot(across, origin["depth_km"]) / SPEEDS[pick["wave"]]
+    return (picked - started).total_seconds() - travel
 
 
 def check(catalog_name):
@@ -89,6 +97,11 @@ def check(catalog_name):
         picks = event["picks"]
         assert len({key(pick)[:2] for pick in picks}) == len(picks), "one pick per station and wave"
         assert all(abs(pick["residual_s"]) <= 1 for pick in picks), "within the tolerance"
+        for pick in picks:
+            error = timing_error(event["origin"], truth["stations"][pick["station"]], pick)
+            assert abs(pick["residual_s"] - error) < 0.1, "the timing error that's printed is real"
+        has_too_few = len({pick["station"] for pick in picks}) < 4
+        assert has_too_few == (event.get("reason") == "too_few_stations"), "enough stations"
         if event["status"] != "located":
             continue
         [(at, count)] = collections.Counter(owners.get(key(pick)) for pick in picks).most_common(1)
