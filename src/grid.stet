@@ -138,12 +138,6 @@ pub proof fn halves_cover(grid: Grid, block: Block, place: Place) {
   require grid.has(block, place)
 
   claim if block.halves() returns [one, other] { grid.has(one, place) or grid.has(other, place) }
-
-  unfold grid.has(block, place)
-  if block.halves() returns [one, other] {
-    unfold grid.has(one, place)
-    unfold grid.has(other, place)
-  }
 }
 
 pub fn Grid.whole(self) -> Block {

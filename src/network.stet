@@ -48,6 +48,7 @@ pub proof fn order_is_ignored(
     Network(shuffled, p_times, s_times) fails problem
   }
 
+  // Different stations never tie, so both lists sort to the same one.
   permutation_sorted(in_order(stations), in_order(shuffled), comes_before)
 }
 

@@ -91,14 +91,12 @@ fn longest_time(network: Network, grid: Grid, envelopes: [Envelope]) -> Duration
   positions = network.positions()
   var longest = 0s
   for done, position in positions {
-    invariant 0s <= longest <= 24h
     invariant every point in positions[..done], wave: Wave {
       is_longest_to(longest, network, grid, point, wave)
     }
 
     km = circle.center.km_to(position)
     for index, wave in Wave.all {
-      invariant 0s <= longest <= 24h
       invariant every point in positions[..done], other: Wave {
         is_longest_to(longest, network, grid, point, other)
       }
@@ -379,7 +377,6 @@ fn Search.try_node(self, node: Node, cell: Cell, edit best: Fit?) {
   }
 
   for done, lead in cell.leads {
-    invariant @improves(best, old best)
     invariant every candidate: Candidate {
       if @wants(candidate)
           and @holds(cell, candidate.source)

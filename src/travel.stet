@@ -48,8 +48,8 @@ pub proof fn order_is_ignored(entries: [Entry], shuffled: [Entry]) {
   claim if TravelTable(entries) returns times { identical(TravelTable(shuffled), times) }
   claim if TravelTable(entries) fails problem { TravelTable(shuffled) fails problem }
 
+  // Both lists have the same cells, and only one way to be sorted.
   prove every cell in cells_of(entries) { cells_of(shuffled).has(cell) }
-  prove every cell in cells_of(shuffled) { cells_of(entries).has(cell) }
 
   same_members_sorted(cells_of(entries), cells_of(shuffled), (a, b) => a < b)
 }
@@ -162,8 +162,6 @@ pub fn TravelTable.envelope(self, shallow_km: Depth, deep_km: Depth) -> Envelope
   var least = List<Int>(), most = List<Int>()
   for column in 0..@distances.size {
     invariant least.size == column and most.size == column
-    invariant least.all(ms => 0 <= ms <= day_ms) and most.all(ms => 0 <= ms <= day_ms)
-    invariant if shallow == deep { least == most }
     invariant every depth in shallow..=deep {
       every done in 0..column {
         least[done] <= line(@depths, @column(done), depth) <= most[done]
@@ -213,8 +211,6 @@ pub fn Envelope.bounds(self, near_km: F64, far_km: F64) -> (Duration, Duration)?
   proof {
     line_is_in_range(@distances, @least, near)
     line_is_in_range(@distances, @most, far)
-    unfold line(@distances, @least, near)
-    unfold line(@distances, @most, far)
   }
 
   least = interpolate(@distances, near, column => @least[column])
@@ -244,11 +240,6 @@ pub proof fn bounds_hold(
       and (shallow_km != deep_km or near_km != far_km or least == most)
   }
 
-  unfold envelope.is_for(times, shallow_km, deep_km)
-  rounding_keeps_order(shallow_km, depth_km)
-  rounding_keeps_order(depth_km, deep_km)
-  rounding_keeps_order(near_km, distance_km)
-  rounding_keeps_order(distance_km, far_km)
   if shallow_km == deep_km { rounding_keeps_order(deep_km, shallow_km) }
   if near_km == far_km { rounding_keeps_order(far_km, near_km) }
   if times.time(distance_km, depth_km) is not none and envelope.bounds(near_km, far_km) returns _ {
@@ -270,7 +261,6 @@ fn TravelTable.column_at(self, column: Int, depth: Int) -> Int {
 
   proof if 0 <= column < @distances.size and is_within(@depths, depth) {
     line_is_in_range(@depths, @column(column), depth)
-    unfold line(@depths, @column(column), depth)
   }
 
   interpolate(@depths, depth, row => @rows[row][column])

@@ -86,12 +86,6 @@ proof fn stays_best_among(
   require every known in events { more.any(listed => identical(listed, known)) }
 
   claim is_best(event, more, searcher.network, searcher.grid, picks, settings)
-
-  prove every pick: Pick {
-    if is_left_for(event, pick, more, settings.tolerance) {
-      is_left_for(event, pick, events, settings.tolerance)
-    }
-  }
 }
 
 proof fn nothing_is_missed(

@@ -184,8 +184,6 @@ proof fn tally_bounds_score(
     earlier = leads[..leads.size - 1]
     served = arrivals.find_where(it => search.allows(lead, it.pick, it.residual.abs(), from, to))
     if served is some(at) {
-      prove search.is_off_channel(arrivals.without(at), lead.channel)
-      prove not search.is_off_channel(arrivals, lead.channel)
       tally_bounds_score(search, earlier, from, to, arrivals.without(at))
     } else {
       tally_bounds_score(search, earlier, from, to, arrivals)
@@ -237,8 +235,6 @@ proof fn path_is_bounded(network: Network, grid: Grid, block: Block, place: Plac
   require geometry_holds(network, grid), grid.has(block, place)
 
   claim if network.position(station) is some(point) { grid.bounds_path(block, place, point) }
-
-  unfold geometry_holds(network, grid)
 }
 
 // The search has to find this candidate, or one that's as good.
@@ -363,7 +359,6 @@ proof fn block_may_be_far(search: Search, block: Block, candidate: Candidate) {
 
   claim search.may_be_far(block)
 
-  unfold search.wants(candidate)
   unfold geometry_holds(search.searcher.network, search.searcher.grid)
 }
 

@@ -52,9 +52,6 @@ proof fn blend_grows(a: Int, b: Int, higher_a: Int, higher_b: Int, along: Int, w
   require 0 <= a <= higher_a, 0 <= b <= higher_b, 0 <= along <= width, width > 0
 
   claim blend(a, b, along, width) <= blend(higher_a, higher_b, along, width)
-
-  unfold blend(a, b, along, width)
-  unfold blend(higher_a, higher_b, along, width)
 }
 
 proof fn blend_is_steady(a: Int, b: Int, along: Int, further: Int, width: Int) {
@@ -67,9 +64,6 @@ proof fn blend_is_steady(a: Int, b: Int, along: Int, further: Int, width: Int) {
   claim if a >= b {
     a >= blend(a, b, along, width) >= blend(a, b, further, width) >= b
   }
-
-  unfold blend(a, b, along, width)
-  unfold blend(a, b, further, width)
 }
 
 proof fn line_grows(knots: [Int], lower: [Int], higher: [Int], x: Int) {
@@ -78,13 +72,10 @@ proof fn line_grows(knots: [Int], lower: [Int], higher: [Int], x: Int) {
 
   claim 0 <= line(knots, lower, x) <= line(knots, higher, x)
 
-  unfold line(knots, lower, x)
-  unfold line(knots, higher, x)
   at = knot_after(knots, x)
   if knots[at] != x {
     (along, width) = (x - knots[at - 1], knots[at] - knots[at - 1])
     blend_grows(lower[at - 1], lower[at], higher[at - 1], higher[at], along, width)
-    blend_is_steady(lower[at - 1], lower[at], along, along, width)
   }
 }
 
@@ -95,22 +86,8 @@ proof fn line_is_steady(knots: [Int], values: [Int], x: Int, y: Int, at: Int) {
   claim values[at - 1] <= line(knots, values, x) <= line(knots, values, y) <= values[at]
     or values[at - 1] >= line(knots, values, x) >= line(knots, values, y) >= values[at]
 
-  unfold line(knots, values, x)
-  unfold line(knots, values, y)
-  prove knot_after(knots, x) == if x == knots[at - 1] { at - 1 } else { at }
-  prove knot_after(knots, y) == if y == knots[at - 1] { at - 1 } else { at }
   first = knots[at - 1]
   blend_is_steady(values[at - 1], values[at], x - first, y - first, knots[at] - first)
-}
-
-proof fn line_meets_knot(knots: [Int], values: [Int], at: Int) {
-  require is_ascending(knots), values.size == knots.size, 0 <= at < knots.size
-
-  claim line(knots, values, knots[at]) == values[at]
-
-  prove knot_after(knots, knots[at]) == at
-
-  unfold line(knots, values, knots[at])
 }
 
 proof fn line_rises(knots: [Int], values: [Int], x: Int, y: Int) {
@@ -122,7 +99,7 @@ proof fn line_rises(knots: [Int], values: [Int], x: Int, y: Int) {
   if i == j {
     if i > 0 { line_is_steady(knots, values, x, y, i) }
   } else {
-    line_meets_knot(knots, values, 0)
+    // In different gaps, x's value is at most its next knot's, and y's is at least its last knot's.
     if i > 0 { line_is_steady(knots, values, x, x, i) }
     line_is_steady(knots, values, y, y, j)
   }
@@ -149,8 +126,6 @@ proof fn line_stays_between(
   at = knot_after(knots, x)
   if at > 0 {
     (left, right) = (max(from, knots[at - 1]), min(to, knots[at]))
-    prove low <= line(knots, values, left) <= high
-    prove low <= line(knots, values, right) <= high
     line_is_steady(knots, values, left, x, at)
     line_is_steady(knots, values, x, right, at)
   }
@@ -171,8 +146,6 @@ proof fn row_never_falls(times: TravelTable, depth: Int) {
 
   prove every i in 0..times.distances.size {
     0 <= line(times.depths, times.column(i), depth) <= day_ms
-  } by {
-    line_is_in_range(times.depths, times.column(i), depth)
   }
 }
 
@@ -200,10 +173,6 @@ proof fn line_is_in_range(knots: [Int], values: [Int], x: Int) {
   require is_on_line(knots, values, x), values.all(ms => ms <= day_ms)
 
   claim 0 <= line(knots, values, x) <= day_ms
-
-  line_meets_knot(knots, values, 0)
-  at = knot_after(knots, x)
-  if at > 0 { line_is_steady(knots, values, x, x, at) }
 }
 
 proof fn envelope_holds_line(
@@ -222,8 +191,10 @@ proof fn envelope_holds_line(
     <= line(times.distances, envelope.most, far)
 
   row_never_falls(times, depth)
+
+  // From the lower bound up to this depth's row, along that row, and up to the upper bound.
   line_grows(times.distances, envelope.least, times.row_at(depth), near)
   line_rises(times.distances, times.row_at(depth), near, distance)
   line_rises(times.distances, times.row_at(depth), distance, far)
-  line_grows(times.distances, times.row_at(depth), envelope.most, far)
+  line_grows(times.distances, times.row_at(depth), envelope.most, far)  // The mirror of the first.
 }

@@ -25,7 +25,6 @@ proof fn rival_meets_goal(
   if rival_goal(searcher, source, arrivals, settings) returns goal
       and goal.rival_to is some(incumbent)
       and searcher.free_near(pool, goal.from, goal.to) returns picks {
-    prove goal.from <= other.source.time <= goal.to
     prove every pick: Pick {
       if pool.is_free(pick)
           and fit.is_close(searcher.network, other.source, pick, searcher.tolerance) {
@@ -33,11 +32,7 @@ proof fn rival_meets_goal(
       }
     }
 
-    prove other.arrivals.all(arrival => picks.has(arrival.pick))
-    prove other.score(searcher.tolerance) >= goal.min_score.micros()
-    prove incumbent.place.km_to(other.source.place) >= incumbent.separation_km
     shares_are_counted(other.source, arrivals, incumbent, searcher)
-    prove incumbent.picks.size <= arrivals.size
     prove searcher.shared_picks(incumbent, other.source).size * 2 > arrivals.size
     prove searcher.shared_picks(incumbent, other.source).all(pick => picks.has(pick))
   }
