@@ -13,6 +13,8 @@
 5. I'm never given a location when a place far from it fits about equally well. The event is deferred, and I'm told where that place is.
 6. The order of my input never changes the answer.
 7. Picks are only left as noise if no source that's tried explains enough of them.
+8. Every event has at least my minimum of picks, and every place that I'm shown is inside my region.
+9. An event is only deferred as ambiguous if the other place really is far away, shares most of its picks and fits about as well.
 
 ## Other rules
 - A pick is its station, wave and time, to the microsecond. One that's given twice counts once.

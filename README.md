@@ -68,18 +68,34 @@ The search is by branch and bound, which gives the same answer as trying every s
 
 ## What's proved, and what's tested
 
+The proofs are about calls that return, and take distances and travel times as the program works them out.
+
 Proved of every catalog that `associate` returns:
 - Each pick is in exactly one event or is unassigned, and no pick is made up.
 - An event has at most one pick per wave from each station.
-- Each timing error is within the tolerance, and equals the pick's time less the event's start time and the travel time. Working out distances and travel times is only tested.
+- Each timing error, of an event or of its rival, is within the tolerance, and equals the pick's time less the start time and the travel time.
+- The places of an event and of its rival are inside the region.
 - An event is deferred for too few stations exactly when it has too few, and the count that it reports is right.
-- Shuffling or repeating the picks doesn't change the catalog. Shuffling the stations or the tables' rows is only tested.
+- Shuffling or repeating the picks doesn't change the catalog. Nor does shuffling the stations or the tables' rows, once they've been read.
 
-It's also proved that `associate` refuses only an unknown station or depths that a table doesn't cover, and that of the picks offered to a source, one within the tolerance is only passed over for one that's at least as close.
+Proved too, **given one fact of geometry that's only tested**: that the bounds on a block's distances and depths hold for each of its nodes, and are exact for a single node. That's `geometry_holds` in src/search.stet, which rests on sines and cosines.
+- No source explains `--min-picks` of the unassigned picks.
+- No source with `--min-picks` picks scores better than an event.
+- A located event has no rival.
+
+In the last two, the other source may use the event's own picks, unassigned ones and those of any event with a lower score. What happens between events whose scores are equal is only tested.
+
+It's also proved that `associate` refuses only an unknown station or depths that a table doesn't cover, that of the picks offered to a source, one within the tolerance is only passed over for one that's at least as close, and that an event's item in the JSON is marked `located` exactly when the event is.
+
+Checked on every call, so that a fault in the search would stop the run and not give a wrong catalog. It's proved that these checks can't be skipped:
+- An event has at least `--min-picks` picks, one of them exactly on time, and they add up to the score that the search gave it.
+- A rival that's reported is widely separated, has more than half of the event's picks within the tolerance, and scores within the margin or above it.
 
 Only tested:
-- That the best source is the one that's found, that no group of enough picks is left as noise, and that an event is deferred as ambiguous exactly when it has a rival. Whole catalogs are compared with those of a plain model that tries every source, on generated scenes with overlapping quakes, noise and ties.
-- That real quakes are recovered, on made-up records of up to four hours (test/long_record.sh, which needs Python 3).
-- Reading the CSV files, writing the output, and that the program finishes without a panic.
+- That fact of geometry, on generated regions anywhere on Earth.
+- That distances are right, that a network and a table hold the positions and times that they were given, and that the grid covers the region at the spacing.
+- How ties are broken, and which of several rivals is reported. Whole catalogs are compared with those of a plain model that tries every source. Its scenes have overlapping quakes, noise and ties, and include a 50 m grid, a high latitude, a pole, the date line, the whole Earth, a two-hour record and uneven tables.
+- That real quakes are recovered, and that the printed timing errors agree with a separate calculation, on a made-up record of four hours (test/long_record.sh, which needs Python 3). No real record has been tried.
+- Reading the CSV files, the rest of the output, and that the program finishes without a panic.
 
-Checked on every call: the search's score for a source agrees with the picks that it's given.
+The claims are at the top of `associate`, and the longer proofs are in src/proofs/.
