@@ -52,6 +52,7 @@ pub fn associate(
   }
 
   // No source explains enough of the noise, outscores an event or is a rival to a located one.
+  // This takes `search.geometry_holds` for granted, which is only tested.
   claim if succeeds {
     misses_nothing(result, network, Grid(region, settings.spacing_km), picks, settings)
   }
