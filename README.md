@@ -4,8 +4,8 @@ A library, with a small command, that sorts P and S picks into candidate earthqu
 
 ## Running it
 
-    stet build
-    tmp/main --stations demo/stations.csv --times demo/times.csv \
+    stet build src/associate/main.stet -o tmp/associate
+    tmp/associate --stations demo/stations.csv --times demo/times.csv \
       --south 46 --north 47 --west 7.3 --east 8.7 --max-depth 30 demo/picks.csv
 
 The demo has two overlapping quakes, which are located, and two that are deferred. Here's how one of those begins:
@@ -38,14 +38,11 @@ The defaults suit a small network. **With dozens of stations or much noise, rais
 
 ## Using the library
 
-`associate` in src/associator.stet does the work, and reads no files. From a module in src/:
+`associate` in associator.stet does the work, and reads no files. In your own project, run `stet add THIS_FOLDER quake/associator`, and then:
 
 ```stet
-import ./associator
-import ./grid { Region }
-import ./input
-import ./network { Network }
-import ./settings { Settings }
+import quake/associator { Network, Region, Settings }
+import quake/associator/input
 
 pub fn count_located(stations_csv: Str, times_csv: Str, picks_csv: Str, region: Region) -> Int {
   (p_times, s_times) = input.travel_tables(times_csv)
@@ -56,7 +53,7 @@ pub fn count_located(stations_csv: Str, times_csv: Str, picks_csv: Str, region: 
 }
 ```
 
-Stations, tables and picks can also be built directly, as `network.Station`, `travel.TravelTable` and `fit.Pick`.
+Stations, tables and picks can also be built directly, as `associator.Station`, `TravelTable` and `Pick`. `quake/associator/report` writes a catalog as text or JSON.
 
 ## How it decides
 

@@ -1,7 +1,7 @@
 // Compares whole catalogs with the plain model's, where the search's bounds and the agenda's
 // windows are most likely to drop the best source or a rival.
 import random
-import ./associator { Catalog, Event, associate }
+import /associator { Catalog, Event, associate }
 import ./earth { Place }
 import ./fit { Pick }
 import ./grid { Grid, Node, Region }

@@ -1,6 +1,6 @@
 // A slow, plain model, which tries every node and every start time. It shares only the grid's
 // places and the travel times with the real code, and those have their own tests.
-import ./associator { Catalog, Event }
+import /associator { Catalog, Event }
 import ./earth { Place }
 import ./fit { Arrival, Pick, Source }
 import ./grid { Grid, Node, Region }

@@ -284,6 +284,7 @@ type Promise { score: Duration = 0s, picks: Int = 0, shared_picks: Int = 0 }
 type Search { searcher: read Searcher, readings: List<Reading>, goal: Goal }
   claim are_readings(@readings, @searcher.network, @goal)
 
+// allow(may-not-terminate): each call halves the block or the range of start times.
 fn Search.visit(self, cell: Cell, edit best: Fit?) {
   claim @improves(best, old best)
   claim every candidate: Candidate {

@@ -1,4 +1,4 @@
-import ./associator { Event, associate }
+import /associator { Event, associate }
 import ./fit { Pick }
 import ./grid { Region }
 import ./network { Network, Station, Wave }

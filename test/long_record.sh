@@ -2,7 +2,10 @@
 # Runs the built program on four hours of made-up quakes and noise. It has to find the quakes, and
 # give the same bytes when every input file is shuffled.
 set -eu
-record="$(dirname "$0")/record.py"
+record="$(cd "$(dirname "$0")" && pwd)/record.py"
+scratch="$(mktemp -d)"
+trap 'rm -rf "$scratch"' EXIT
+cd "$scratch"
 
 associate() {
   "$PROGRAM" --stations "$1stations.csv" --times "$1times.csv" "$1picks.csv" --json \

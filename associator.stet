@@ -1,14 +1,49 @@
 // The library's entry point, which sorts picks into events.
-part proofs/associator
+pub module
 
-import ./agenda { Agenda }
-import ./fit { Arrival, Candidate, Pick, Source }
-import ./grid { Grid, Region }
-import ./network { Network, Wave }
-import ./pool { Pool }
-import ./search { Searcher }
-import ./settings { Settings }
-import ./verdict { Status }
+part src/proofs/associator
+
+import ./src/agenda { Agenda }
+import ./src/earth
+import ./src/fit
+import ./src/grid { Grid }
+import ./src/network
+import ./src/pool { Pool }
+import ./src/search { Searcher }
+import ./src/settings
+import ./src/travel
+import ./src/verdict
+
+// Other packages can't import from src/, so these are their names for its types.
+pub type Depth = earth.Depth
+pub type Latitude = earth.Latitude
+pub type Longitude = earth.Longitude
+pub type Place = earth.Place
+pub type Point = earth.Point
+pub type Arrival = fit.Arrival
+pub type Candidate = fit.Candidate
+pub type Pick = fit.Pick
+pub type PickTime = fit.PickTime
+pub type Source = fit.Source
+pub type Tolerance = fit.Tolerance
+pub type Region = grid.Region
+pub type Spacing = grid.Spacing
+pub type MisplacedStation = network.MisplacedStation
+pub type Network = network.Network
+pub type Station = network.Station
+pub type StationName = network.StationName
+pub type Wave = network.Wave
+pub type Count = settings.Count
+pub type Margin = settings.Margin
+pub type Separation = settings.Separation
+pub type Settings = settings.Settings
+pub type Distance = travel.Distance
+pub type Entry = travel.Entry
+pub type Envelope = travel.Envelope
+pub type Seconds = travel.Seconds
+pub type TableProblem = travel.TableProblem
+pub type TravelTable = travel.TravelTable
+pub type Status = verdict.Status
 
 // The arrivals are in order of time. A deferred event holds its picks too, but its source is only
 // the best guess so far.

@@ -1,10 +1,12 @@
 // Reads stations, travel times and picks from CSV. Columns are found by the names in the first row,
 // and any others are ignored.
+pub module
+
 import csv
-import ./earth { Depth }
-import ./fit { Pick }
-import ./network { Station, Wave }
-import ./travel { Distance, Entry, Seconds, TableProblem, TravelTable }
+import ./associator {
+  Depth, Distance, Entry, Pick, Seconds, Station, TableProblem, TravelTable, Wave,
+}
+import ./src/travel
 
 const lenient = csv.RecordOptions { trim_cells: true }
 
@@ -19,13 +21,18 @@ pub BadTable is Shown {
 }
 
 // The columns are station, latitude and longitude.
-pub fn stations(text: Str) -> List<Station> { csv.decode<Station>(text, ',', lenient) }
+pub fn stations(text: Str) -> List<Station> fails csv.ParseError | csv.RecordError {
+  csv.decode<Station>(text, ',', lenient)
+}
 
 // The columns are station, wave and time.
-pub fn picks(text: Str) -> List<Pick> { csv.decode<Pick>(text, ',', lenient) }
+pub fn picks(text: Str) -> List<Pick> fails csv.ParseError | csv.RecordError {
+  csv.decode<Pick>(text, ',', lenient)
+}
 
 // Returns the P table and the S table. The columns are wave, distance_km, depth_km and seconds.
-pub fn travel_tables(text: Str) -> (TravelTable, TravelTable) {
+pub fn travel_tables(text: Str) -> (TravelTable, TravelTable)
+    fails BadTable | csv.ParseError | csv.RecordError {
   rows = csv.decode<TimeRow>(text, ',', lenient)
   (table_of(rows, :p), table_of(rows, :s))
 }

@@ -1,6 +1,6 @@
-import ./earth { Place }
-import ./synthetic { at }
-import ./verdict { Rival, Status }
+import ./src/earth { Place }
+import ./src/synthetic { at }
+import ./src/verdict { Rival, Status }
 
 fn event_with(status: Status) -> Event {
   Event {

@@ -1,4 +1,4 @@
-import ./synthetic { at }
+import ./src/synthetic { at }
 
 fn pick_problem(row: Str) -> Text {
   _ = picks("station,wave,time\n{row}") catch e { return "{e}" }

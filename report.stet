@@ -1,8 +1,9 @@
 // Writes a catalog as text for people, or as JSON for programs.
+pub module
+
 import json { Json }
 import printf
-import ./associator { Catalog, Event }
-import ./fit { Arrival, Pick, Source }
+import ./associator { Arrival, Catalog, Event, Pick, Source }
 
 // Five places of a degree, like three of a kilometer, are about a meter.
 const degree_places = 5

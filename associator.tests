@@ -1,6 +1,6 @@
 import random
-import ./model
-import ./synthetic { at, delayed, network_of, picks_of, quake, ring, scene, square, times }
+import ./src/model
+import ./src/synthetic { at, delayed, network_of, picks_of, quake, ring, scene, square, times }
 
 fn catalog_of(picks: [Pick]) -> Catalog { associate(network_of(ring()), square(50.0), picks) }
 

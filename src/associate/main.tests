@@ -2,10 +2,10 @@
 import json
 import server/scenarios { CommandResult, run_command, write_file }
 
-const stations_csv: [u8] = embed "../demo/stations.csv"
-const times_csv: [u8] = embed "../demo/times.csv"
-const picks_csv: [u8] = embed "../demo/picks.csv"
-const late_csv: [u8] = embed "../demo/late.csv"
+const stations_csv: [u8] = embed "../../demo/stations.csv"
+const times_csv: [u8] = embed "../../demo/times.csv"
+const picks_csv: [u8] = embed "../../demo/picks.csv"
+const late_csv: [u8] = embed "../../demo/late.csv"
 
 const setup =
   "--stations stations --times times --south 46 --north 47 --west 7.3 --east 8.7 --max-depth 30"

@@ -1,15 +1,13 @@
 // The command, which reads the input files, runs the associator and prints its catalog.
+import associator {
+  Catalog, Count, Depth, Latitude, Longitude, Margin, Network, Pick, Region, Separation, Settings,
+  Spacing, Tolerance,
+}
 import cli
 import io
 import system
-import ./associator { Catalog }
-import ./earth { Depth, Latitude, Longitude }
-import ./fit { Pick, Tolerance }
-import ./grid { Region, Spacing }
-import ./input
-import ./network { Network }
-import ./report
-import ./settings { Count, Margin, Separation, Settings }
+import associator/input
+import associator/report
 
 const defaults = Settings {}
 
