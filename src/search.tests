@@ -26,6 +26,19 @@ test "nothing is found in too few picks" {
   expect locate(picks_of(quake(12.0, -8.0, 10.0, 3.0), ring()), min_picks: 15) is none
 }
 
+// Searches some 300 million nodes, which is far too slow unless the bounds rule most of them out.
+fn finds_on_fine_grid(truth: Source, tolerance: Tolerance) -> Bool {
+  network = network_of(ring())
+  goal = Goal { from: at(-60.0), to: at(60.0), min_picks: 5, min_score: 0s }
+  searcher = Searcher(network, Grid(square(50.0), 0.1), tolerance)
+  searcher.best_fit(picks_of(truth, ring()), goal) is some(found)
+    and found.source.place.km_to(truth.place) < 1.0
+}
+
+test "a wide tolerance doesn't make the search try every node" {
+  expect finds_on_fine_grid(quake(12.0, -8.0, 10.0, 3.0), 10m)
+}
+
 type MinPicks = Int where 1 <= it <= 8
 
 test "the search finds what trying everything finds" (seed: Int, min_picks: MinPicks, from: i8) {
