@@ -39,6 +39,18 @@ test "a wide tolerance doesn't make the search try every node" {
   expect finds_on_fine_grid(quake(12.0, -8.0, 10.0, 3.0), 10m)
 }
 
+test "a clean quake is found promptly at any tolerance" (
+  tolerance: Tolerance,
+  north: i8,
+  east: i8,
+) {
+  set_time_limit(120s)
+  is_found = finds_on_fine_grid(quake(F64(north) / 8.0, F64(east) / 8.0, 10.0, 3.0), tolerance)
+
+  // If the tolerance is less than the grid's and the table's own errors, it only has to finish.
+  expect is_found or tolerance < 50ms
+}
+
 type MinPicks = Int where 1 <= it <= 8
 
 test "the search finds what trying everything finds" (seed: Int, min_picks: MinPicks, from: i8) {
