@@ -303,7 +303,14 @@ fn Search.visit(self, cell: Cell, edit best: Fit?) {
   if not @is_worth(cell.promise, cell.from, best) or @is_too_close(cell.block) { return }
 
   // Halving the times only helps while their range is wider than the doubt about travel times.
-  halves = if cell.to - cell.from > max(cell.mean_spread(), @searcher.tolerance / 8) {
+  // One node has no doubt, but a short range leaves it few start times to try.
+  narrowest = if cell.block.only_node() is none {
+    max(cell.mean_spread(), 1ms)
+  } else {
+    @searcher.tolerance / 8
+  }
+
+  halves = if cell.to - cell.from > narrowest {
     middle = cell.from + (cell.to - cell.from) / 2
     [
       @cell(cell.block, cell.from, middle, cell.leads),

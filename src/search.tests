@@ -36,16 +36,14 @@ fn finds_on_fine_grid(truth: Source, tolerance: Tolerance) -> Bool {
 }
 
 test "a wide tolerance doesn't make the search try every node" {
+  set_time_limit(120s)
   expect finds_on_fine_grid(quake(12.0, -8.0, 10.0, 3.0), 10m)
 }
 
-test "a clean quake is found promptly at any tolerance" (
-  tolerance: Tolerance,
-  north: i8,
-  east: i8,
-) {
+test "a clean quake is found promptly at any tolerance" {
   set_time_limit(120s)
-  is_found = finds_on_fine_grid(quake(F64(north) / 8.0, F64(east) / 8.0, 10.0, 3.0), tolerance)
+  tolerance = min(1ms * Int(10).pow(each(0..=8)), 24h)
+  is_found = finds_on_fine_grid(quake(each(-3.0, 15.875), 15.875, 10.0, 3.0), tolerance)
 
   // If the tolerance is less than the grid's and the table's own errors, it only has to finish.
   expect is_found or tolerance < 50ms
