@@ -40,6 +40,21 @@ test "an event with a mirror image is deferred until a station off the line sett
   expect settled.source.place.km_to(northern().place) < 2.0
 }
 
+test "a mirror image counts even if it falls between the grid's nodes" {
+  // The rows are at 0.25 km past each whole kilometer. So the quake is midway between two of them,
+  // and its image, 50 km away, is right on one.
+  stations = List.filled_by(30, number => station("L{number}", 0.0, F64(number) * 3.0 - 45.0))
+  region = Region {
+    ..square(50.0),
+    south: place(-49.75, 0.0, 0.0).latitude,
+    north: place(50.25, 0.0, 0.0).latitude,
+    max_depth_km: 0.0,
+  }
+
+  catalog = associate(network_of(stations), region, picks_of(quake(24.75, 5.0, 0.0, 0.0), stations))
+  expect catalog.events is [event] and event.status is :ambiguous(_)
+}
+
 test "one pick isn't enough to settle it, unless the margin is narrowed" {
   picks = picks_of(northern(), line()) + picks_of(northern(), off_line())[..1]
   expect only_event(picks).status is :ambiguous(_)
