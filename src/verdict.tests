@@ -1,8 +1,11 @@
+import random
 import /associator { Event, associate }
 import ./fit { Pick }
 import ./grid { Region }
 import ./network { Network, Station, Wave }
-import ./synthetic { at, network_of, picks_of, place, quake, ring, square, station }
+import ./synthetic {
+  at, delayed, network_of, picks_of, place, quake, ring, spread, square, station,
+}
 import ./travel { Entry, TravelTable }
 
 // Stations along the equator can't tell north from south.
@@ -53,6 +56,42 @@ test "a mirror image counts even if it falls between the grid's nodes" {
 
   catalog = associate(network_of(stations), region, picks_of(quake(24.75, 5.0, 0.0, 0.0), stations))
   expect catalog.events is [event] and event.status is :ambiguous(_)
+}
+
+// Whatever the picks' errors, each place fits exactly as well as its mirror image. So this needs no
+// scores and no definition of a rival, and neither the line nor the quake is tied to the grid.
+fn try_line_of_stations(seed: Int) {
+  var rng = random.new(seed)
+  angle = if rng.chance(0.5) { 0.0 } else { spread(edit rng, 1.6) }
+  shift_km = spread(edit rng, 3.0)
+  stations = List.filled_by(rng.between(4, 40), number => {
+    km = spread(edit rng, 45.0)
+    station("L{number}", shift_km + km * angle.sin(), km * angle.cos())
+  })
+
+  region = Region { ..square(40.0), max_depth_km: F64(rng.below(3)) * 2.5 }
+  away_km = 25.0 + spread(edit rng, 5.0)
+  depth_km = rng.float() * region.max_depth_km
+  truth = quake(shift_km + away_km * angle.cos(), -away_km * angle.sin(), depth_km, 0.0)
+  picks = picks_of(truth, stations).map(pick => delayed(pick, rng.between(-20, 20) * 1ms))
+
+  // An S wave crosses one step in at most the tolerance.
+  tolerance = rng.between(200, 1000) * 1ms
+  spacing_km = tolerance.float_seconds() * (1.0 + rng.float() * 2.5)
+  catalog = associate(network_of(stations), region, picks, Settings { tolerance, spacing_km })
+  expect not catalog.events.is_empty()
+  expect catalog.events.all(event => event.status != :located)
+}
+
+// A plain `stet test` may draw only a few seeds, so these fixed ones are tried on every run.
+test "stations in a line never locate a quake that's far to one side" {
+  set_time_limit(120s)
+  try_line_of_stations(each(0..20))
+}
+
+test "nor does a drawn line of stations" (seed: Int) {
+  set_time_limit(120s)
+  try_line_of_stations(seed)
 }
 
 test "one pick isn't enough to settle it, unless the margin is narrowed" {
