@@ -33,6 +33,7 @@ The inputs are CSV files with a header row. Rows and columns may be in any order
 | `--min-stations` | 4 | An event with picks from fewer stations is deferred. |
 | `--separation` | 20 km | Places at least this far apart, counting depth, are widely separated. |
 | `--margin` | 1 | Scores that differ by no more than this are about equal. |
+| `--refinements` | 5 | How many times the step between epicenters is halved in looking for a rival, up to 10. |
 
 The defaults suit a small network. **With dozens of stations or much noise, raise `--min-picks`** to 8 or more, or noise will line up by chance into false events, and the search will be slow.
 
@@ -61,6 +62,8 @@ A *source* is a node of a grid over the region, with a start time that makes som
 
 A *rival* to an event is a widely separated source that has more than half of the event's picks within the tolerance, and whose score is within the margin of the event's, or above it. It may also use any pick that no stronger event has taken. An event with a rival is deferred.
 
+A place between nodes loses a little on each pick at the nearest node, which can add up to more than the margin. So if the grid has no rival, its rows and columns are brought twice as close, `--refinements` times over, and the best rival on the first grid that has one is reported. At the defaults the finest step is 31 m, where an exact tie loses less than the margin for up to 130 picks at worst, if S waves travel at 3.5 km/s. Add a refinement each time that you double the picks or the spacing, or halve the tolerance or the margin.
+
 The search is by branch and bound, which gives the same answer as trying every source. A made-up day of 83,000 picks from 50 stations, in a region 170 km across, took 40 seconds and 30 MB with `--min-picks 10`, and all 1,000 of its quakes were located. A spacing of 0.1 km is about 50 times slower than the default.
 
 ## What's proved, and what's tested
@@ -78,7 +81,7 @@ Proved of every catalog that `associate` returns:
 Proved too, **given one fact of geometry that's only tested**: that the bounds on a block's distances and depths hold for each of its nodes, and are exact for a single node. That's `geometry_holds` in src/search.stet, which rests on sines and cosines.
 - No source explains `--min-picks` of the unassigned picks.
 - No source with `--min-picks` picks scores better than an event.
-- A located event has no rival.
+- A located event has no rival on the grid, or on any of its refinements. Places between those nodes, or outside the region, aren't covered.
 
 In the last two, the other source may use the event's own picks, unassigned ones and those of any event with a lower score. What happens between events whose scores are equal is only tested.
 
@@ -90,9 +93,11 @@ Checked on every call, so that a fault in the search would stop the run and not 
 
 Only tested:
 - That fact of geometry, on generated regions anywhere on Earth.
-- That distances are right, that a network and a table hold the positions and times that they were given, and that the grid covers the region at the spacing.
-- How ties are broken, and which of several rivals is reported. Whole catalogs are compared with those of a plain model that tries every source. Its scenes have overlapping quakes, noise and ties, and include a 50 m grid, a high latitude, a pole, the date line, the whole Earth, a two-hour record and uneven tables.
+- That distances are right, that a network and a table hold the positions and times that they were given, and that the grid and its refinements cover the region at their spacings.
+- That the refinements are fine enough to find a mirror image that falls between nodes, on drawn lines of up to 40 stations.
+- How ties are broken, and which of several rivals is reported. Whole catalogs are compared with those of a plain model that tries every source. Its scenes have overlapping quakes, noise and ties, and include a 50 m grid, a high latitude, a pole, the date line, the whole Earth, a two-hour record and uneven tables. It's too slow for fine refinements, so only scenes with a very coarse grid have any.
 - That real quakes are recovered, and that the printed timing errors agree with a separate calculation, on a made-up record of four hours (test/long_record.sh, which needs Python 3). No real record has been tried.
+- That another project can add the library and call it (test/as_package.sh).
 - Reading the CSV files, the rest of the output, and that the program finishes without a panic.
 
 The claims are at the top of `associate`, and the longer proofs are in src/proofs/.

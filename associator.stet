@@ -12,7 +12,7 @@ import ./src/pool { Pool }
 import ./src/search { Searcher }
 import ./src/settings
 import ./src/travel
-import ./src/verdict
+import ./src/verdict { Judge }
 
 // Other packages can't import from src/, so these are their names for its types.
 pub type Depth = earth.Depth
@@ -26,6 +26,7 @@ pub type Pick = fit.Pick
 pub type PickTime = fit.PickTime
 pub type Source = fit.Source
 pub type Tolerance = fit.Tolerance
+pub type Refinements = grid.Refinements
 pub type Region = grid.Region
 pub type Spacing = grid.Spacing
 pub type MisplacedStation = network.MisplacedStation
@@ -186,13 +187,14 @@ spec fn is_best(
   picks: [Pick],
   settings: Settings,
 ) -> Bool {
+  opaque
   tolerance = settings.tolerance
   every other: Candidate {
-    if search.is_tried(other, network, grid, tolerance)
-        and other.arrivals.all(
-          arrival => picks.has(arrival.pick) and is_left_for(event, arrival.pick, events, tolerance)
-        ) {
-      not outscores(other, event, settings) and not makes_doubtful(other, event, network, settings)
+    if other.arrivals.all(
+      arrival => picks.has(arrival.pick) and is_left_for(event, arrival.pick, events, tolerance)
+    ) {
+      not (search.is_tried(other, network, grid, tolerance) and outscores(other, event, settings))
+        and not makes_doubtful(other, event, network, grid.region, settings)
     }
   }
 }
@@ -206,9 +208,11 @@ spec fn makes_doubtful(
   other: Candidate,
   event: Event,
   network: Network,
+  region: Region,
   settings: Settings,
 ) -> Bool {
   event.status is :located
+    and verdict.is_tried_as_rival(other, network, region, settings)
     and verdict.is_rival(other, event.source, event.arrivals, network, settings)
 }
 
@@ -253,6 +257,8 @@ fn associate_in_order(
   grid = Grid(region, settings.spacing_km)
   spec is_exact = search.geometry_holds(network, grid)
   searcher = Searcher(network, grid, settings.tolerance)
+  judge = Judge(network, region, settings)
+  spec given = picks
   var supply = Pool(picks), events = List<Event>()
   var sources = Agenda(searcher, supply, settings.min_picks)
   loop {
@@ -266,13 +272,18 @@ fn associate_in_order(
     invariant if is_exact { are_best_so_far(events, searcher, supply, settings) }
 
     Candidate { source, arrivals } = sources.next(searcher, supply) else break
-    status = verdict.judge(searcher, supply, source, arrivals, settings)
+    status = judge.status_of(supply, source, arrivals)
     spec before = supply
     supply.mark_taken(arrivals)
     proof agenda.stays_valid(sources, searcher, before, supply)
     event = Event { status, source, arrivals }
-    proof if is_exact { stay_best(events, event, searcher, before, supply, settings) }
+    proof judged_is_sound(event, judge, network, region, before, settings)
+    spec earlier = events
+    spec latest = event
     events.push(event)
+    proof if is_exact {
+      stay_best(earlier, latest, events, searcher, judge, before, supply, settings)
+    }
   }
 
   spec found = events
@@ -284,9 +295,15 @@ fn associate_in_order(
   )
   catalog = Catalog { events, unassigned: supply.free() }
   proof if is_exact {
-    nothing_is_missed(catalog, found, searcher, supply, settings)
+    nothing_is_missed(catalog, found, network, grid, given, searcher, supply, settings)
   }
 
+  prove identical(grid, Grid(region, settings.spacing_km))
+  prove misses_nothing(catalog, network, grid, given, settings) by {
+    unfold misses_nothing(catalog, network, grid, given, settings)
+  }
+
+  prove misses_nothing(catalog, network, Grid(region, settings.spacing_km), given, settings)
   catalog
 }
 

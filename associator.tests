@@ -77,10 +77,29 @@ test "the catalog is the plain model's" (seed: Int, choices: [Few; 5]) {
     min_stations: choices[2],
     separation_km: F64(choices[3]) * 5.0,
     margin: F64(choices[4] - 1) / 2.0,
+    refinements: 0,
   }
 
   expect associate(given.network, given.region, given.picks, settings)
     == model.catalog(given.network, given.region, given.picks, settings)
+}
+
+// The model can only try small grids, so these start from a very coarse one.
+test "rivals on the finer grids are the plain model's" {
+  set_time_limit(120s)
+  settings = Settings { tolerance: 2s, spacing_km: 40.0, margin: 0.0, refinements: each(1, 2) }
+  coarser = Settings { ..settings, refinements: settings.refinements - 1 }
+  var has_mattered = false
+  for seed in 0..40 {
+    given = scene(seed)
+    catalog = associate(given.network, given.region, given.picks, settings)
+    expect catalog == model.catalog(given.network, given.region, given.picks, settings)
+    if catalog != associate(given.network, given.region, given.picks, coarser) {
+      has_mattered = true
+    }
+  }
+
+  expect has_mattered
 }
 
 test "shuffling the picks and the stations changes nothing" (seed: Int) {

@@ -30,6 +30,10 @@ fn Region.unwrapped_east(self) -> F64 {
 // Travel times are looked up to the meter, so a finer grid would only repeat them.
 pub type Spacing = F64 where 0.001 <= it <= 20_040.0
 
+// How many times the steps between a grid's rows and columns are halved. Ten take a kilometer to
+// less than a meter.
+pub type Refinements = Int where 0 <= it <= 10
+
 // Rows count from the south, columns from the west and levels from the top.
 pub data Node { row: Int, column: Int, level: Int }
 
@@ -38,7 +42,7 @@ pub Node is Ordered
 // Evenly spaced values, which include both ends.
 type Axis { first: F64, last: F64, steps: Int }
 
-fn Axis.new(first: F64, last: F64, length_km: F64, spacing_km: Spacing) -> Axis {
+fn Axis.new(first: F64, last: F64, length_km: F64, spacing_km: F64) -> Axis {
   steps = (length_km / spacing_km).ceil().to_int() else panic("a region is no larger than Earth")
   Axis { first, last, steps }
 }
@@ -53,24 +57,32 @@ fn Axis.at(self, index: Int) -> F64 {
 }
 
 // Longitudes run on past 180 if the region crosses the date line.
-pub type Grid { pub readonly region: Region, latitudes: Axis, longitudes: Axis, depths: Axis }
+pub type Grid {
+  pub readonly region: Region,
+  latitudes: Axis,
+  longitudes: Axis,
+  depths: Axis,
+  refinements: Refinements,
+}
   claim @latitudes.first == @region.south and @latitudes.last == @region.north
   claim @depths.first == @region.min_depth_km and @depths.last == @region.max_depth_km
   claim @longitudes.first == @region.west and @longitudes.last == @region.unwrapped_east()
 
 // Neighboring nodes are at most `spacing_km` apart, and the region's edges have nodes.
-pub fn Grid.new(region: Region, spacing_km: Spacing) -> Grid {
+pub fn Grid.new(region: Region, spacing_km: Spacing, refinements: Refinements = 0) -> Grid {
   claim identical(result.region, region)
 
   east = region.unwrapped_east()
   height_km = earth.arc_km(region.north - region.south)
   width_km = earth.arc_km(east - region.west) * widest_parallel(region.south, region.north)
   depth_km = region.max_depth_km - region.min_depth_km
+  across_km = spacing_km / F64(1 << refinements)
   Grid {
     region,
-    latitudes: Axis(region.south, region.north, height_km, spacing_km),
-    longitudes: Axis(region.west, east, width_km, spacing_km),
+    latitudes: Axis(region.south, region.north, height_km, across_km),
+    longitudes: Axis(region.west, east, width_km, across_km),
     depths: Axis(region.min_depth_km, region.max_depth_km, depth_km, spacing_km),
+    refinements,
   }
 }
 
@@ -100,8 +112,9 @@ pub fn Run.halves(self) -> [Run; 2] {
   [Run { first: @first, last: middle }, Run { first: middle + 1, last: @last }]
 }
 
-// A box of nodes, which the search can rule out all at once.
-pub data Block { rows: Run, columns: Run, levels: Run }
+// A box of nodes, which the search can rule out all at once. One step between its levels is about
+// as long as `level_height` steps between its rows.
+pub data Block { rows: Run, columns: Run, levels: Run, level_height: Int }
 
 pub fn Block.only_node(self) -> Node? {
   if not (@rows.is_single() and @columns.is_single() and @levels.is_single()) { return none }
@@ -145,6 +158,7 @@ pub fn Grid.whole(self) -> Block {
     rows: Run { first: 0, last: @latitudes.steps },
     columns: Run { first: 0, last: @longitudes.steps },
     levels: Run { first: 0, last: @depths.steps },
+    level_height: 1 << @refinements,
   }
 }
 
@@ -152,7 +166,7 @@ pub fn Grid.whole(self) -> Block {
 pub fn Block.halves(self) -> [Block; 2] {
   height = @rows.last - @rows.first
   width = @columns.last - @columns.first
-  depth = @levels.last - @levels.first
+  depth = (@levels.last - @levels.first) * @level_height
   if depth > max(height, width) {
     [upper, lower] = @levels.halves()
     [Block { ..self, levels: upper }, Block { ..self, levels: lower }]

@@ -51,11 +51,12 @@ test "a region may be a single place" {
 test "neighbors are no farther apart than the spacing" (
   region: Region,
   spacing_km: Spacing,
+  refinements: Refinements,
   row: u32,
   column: u32,
   level: u32,
 ) {
-  grid = Grid(region, spacing_km)
+  grid = Grid(region, spacing_km, refinements)
   last = grid.last_node()
   node = Node {
     row: Int(row) % (last.row + 1),
@@ -71,15 +72,18 @@ test "neighbors are no farther apart than the spacing" (
 
   for neighbor in neighbors {
     expect grid.place(node).km_to(grid.place(neighbor)) <= spacing_km + 0.0005
+    expect grid.place(node).epicenter().km_to(grid.place(neighbor).epicenter())
+      <= spacing_km * 0.5.powi(refinements) + 0.0005
   }
 }
 
 test "halving leads to one node, which is inside the footprint of each block on the way" (
   region: Region,
   spacing_km: Spacing,
+  refinements: Refinements,
   turns: u64,
 ) {
-  grid = Grid(region, spacing_km)
+  grid = Grid(region, spacing_km, refinements)
   var block = grid.whole(), circles = List<Circle>()
   while block.only_node() is none {
     circles.push(grid.footprint(block))
@@ -99,10 +103,11 @@ fn try_bounds(grid: Grid, block: Block, place: Place, other: Place) {
 test "each block bounds the distances of its nodes, as the proofs take for granted" (
   region: Region,
   spacing_km: Spacing,
+  refinements: Refinements,
   turns: u64,
   other: Place,
 ) {
-  grid = Grid(region, spacing_km)
+  grid = Grid(region, spacing_km, refinements)
   var blocks: List<Block> = [grid.whole()], block = grid.whole()
   while block.only_node() is none {
     block = block.halves()[Int((turns >> (blocks.size % 64)) & 1)]

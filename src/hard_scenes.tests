@@ -157,6 +157,7 @@ fn scene(kind: Kind, seed: Int) -> Scene {
     min_stations: rng.between(1, 3),
     separation_km: layout.separation_km * (0.5 + rng.float() * 1.5),
     margin: F64(rng.below(4)) / 2.0,
+    refinements: 0,  // Each one would give the model four times as many nodes to try.
   }
 
   Scene { network, region: layout.region, picks, settings }

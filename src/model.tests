@@ -42,7 +42,7 @@ pub fn catalog(network: Network, region: Region, picks: [Pick], settings: Settin
     all = trials(network, grid, free, settings.tolerance)
     best = all.first_where(trial => trial.arrivals.size >= settings.min_picks) else break
     events.push(Event {
-      status: status_of(best, all, settings),
+      status: status_of(best, network, region, free, settings),
       source: best.source,
       arrivals: best.arrivals,
     })
@@ -53,23 +53,38 @@ pub fn catalog(network: Network, region: Region, picks: [Pick], settings: Settin
   Catalog { events: events.sorted_by(event => event.source.time), unassigned: free }
 }
 
-fn status_of(best: Trial, all: [Trial], settings: Settings) -> Status {
+fn status_of(
+  best: Trial,
+  network: Network,
+  region: Region,
+  free: [Pick],
+  settings: Settings,
+) -> Status {
   var stations = List<Text>()
   for arrival in best.arrivals { stations.push_unique(arrival.pick.station) }
   if stations.size < settings.min_stations {
     return :too_few_stations(stations.size, settings.min_stations)
   }
 
+  for halvings in 0..=settings.refinements {
+    all = trials(network, Grid(region, settings.spacing_km, halvings), free, settings.tolerance)
+    if rival_among(all, best, settings) is some(rival) { return :ambiguous(rival) }
+  }
+
+  :located
+}
+
+fn rival_among(all: [Trial], best: Trial, settings: Settings) -> Rival? {
   for other in all {
     shared = other.close.count(arrival => best.arrivals.any(own => own.pick == arrival.pick))
     behind = F64((best.score - other.score).micros()) / F64(settings.tolerance.micros())
     is_far = best.source.place.km_to(other.source.place) >= settings.separation_km
     if is_far and behind <= settings.margin and shared > best.arrivals.size - shared {
-      return :ambiguous(Rival { source: other.source, arrivals: other.arrivals })
+      return Rival { source: other.source, arrivals: other.arrivals }
     }
   }
 
-  :located
+  none
 }
 
 fn is_preferred(a: Arrival, b: Arrival) -> Bool {

@@ -293,14 +293,16 @@ fn Search.visit(self, cell: Cell, edit best: Fit?) {
 
   prove every candidate: Candidate {
     if @wants(candidate) and @holds(cell, candidate.source) {
-      @admits(cell.promise, candidate) and @may_be_far(cell.block)
+      @admits(cell.promise, candidate) and @may_be_far(cell.block) and cell.may_be_on_time()
     }
   } by {
     promise_admits(self, cell.leads, cell.block, cell.from, cell.to, candidate)
     block_may_be_far(self, cell.block, candidate)
+    some_lead_is_on_time(self, cell.leads, cell.block, candidate)
   }
 
   if not @is_worth(cell.promise, cell.from, best) or @is_too_close(cell.block) { return }
+  if not cell.may_be_on_time() { return }
 
   // Halving the times only helps while their range is wider than the doubt about travel times.
   // One node has no doubt, but a short range leaves it few start times to try.
@@ -529,6 +531,9 @@ fn Search.promise(self, leads: [Lead], from: Moment, to: Moment) -> Promise {
 
   promise
 }
+
+// A start time only counts if it makes some pick exactly on time.
+fn Cell.may_be_on_time(self) -> Bool { @leads.any(lead => lead.least_error(@from, @to) == 0s) }
 
 fn Cell.mean_spread(self) -> Duration {
   var total = 0s

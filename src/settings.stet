@@ -1,6 +1,6 @@
 // The thresholds that an analyst can tune.
 import ./fit { Tolerance }
-import ./grid { Spacing }
+import ./grid { Refinements, Spacing }
 
 pub type Count = Int where it >= 1
 pub type Separation = F64 where it > 0.0, "must be more than 0"
@@ -21,6 +21,8 @@ pub data Settings {
   // Scores are about equal if they differ by no more than this many perfect picks. At the default,
   // one stray pick can't settle a location.
   margin: Margin = 1.0,
+  // How many times the step between epicenters is halved in looking for a rival.
+  refinements: Refinements = 5,
 }
 
 pub fn Settings.lowest_rival_score(self, score: Duration) -> Duration {

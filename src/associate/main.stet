@@ -1,7 +1,7 @@
 // The command, which reads the input files, runs the associator and prints its catalog.
 import associator {
-  Catalog, Count, Depth, Latitude, Longitude, Margin, Network, Pick, Region, Separation, Settings,
-  Spacing, Tolerance,
+  Catalog, Count, Depth, Latitude, Longitude, Margin, Network, Pick, Refinements, Region,
+  Separation, Settings, Spacing, Tolerance,
 }
 import cli
 import io
@@ -28,6 +28,7 @@ data Options {
   min_stations: Count = defaults.min_stations,  // defer an event with fewer stations
   separation: Separation = defaults.separation_km,  // km between places that are widely separated
   margin: Margin = defaults.margin,  // scores within this many picks are about equal
+  refinements: Refinements = defaults.refinements,  // times to halve the spacing, to find a rival
   json: Bool,  // print JSON
 }
   where south <= north, "--south is north of --north",
@@ -56,6 +57,7 @@ fn Options.settings(self) -> Settings {
     min_stations: @min_stations,
     separation_km: @separation,
     margin: @margin,
+    refinements: @refinements,
   }
 }
 

@@ -50,7 +50,9 @@ test "each setting reaches the associator" with scenarios {
     expect outcome("picks --min-stations 5")
       == "located located too_few_stations too_few_stations, 3 left"
     expect outcome("picks --separation 70") == "located located located too_few_stations, 3 left"
-    expect outcome("picks --margin 0") == "located located located too_few_stations, 3 left"
+    expect outcome("picks --margin 0") == "located located ambiguous too_few_stations, 3 left"
+    expect outcome("picks --margin 0 --refinements 0")
+      == "located located located too_few_stations, 3 left"
     expect outcome("picks --margin 12") == "ambiguous ambiguous ambiguous too_few_stations, 3 left"
     expect outcome("picks --tolerance 1ms --min-picks 9") == ", 49 left"
     expect outcome("picks --spacing 200 --min-picks 12") == ", 49 left"

@@ -1,6 +1,29 @@
 // Why taking the best source each time leaves nothing better behind.
 part of associator
 
+proof fn judged_is_sound(
+  event: Event,
+  judge: Judge,
+  network: Network,
+  region: Region,
+  supply: Pool,
+  settings: Settings,
+) {
+  require judge.is_for(network, region, settings), region.contains(event.source.place)
+  require fit.explains(network, event.source, event.arrivals, settings.tolerance)
+  require event.arrivals.size >= settings.min_picks
+  require verdict.reports_stations(event.status, event.arrivals, judge.settings.min_stations)
+  require if event.status is :ambiguous(rival) {
+    verdict.is_reported_right(
+      rival, event.source, event.arrivals, judge.network, judge.region, supply, judge.settings,
+    )
+  }
+
+  claim is_sound(event, network, region, supply.picks, settings)
+
+  unfold is_sound(event, network, region, supply.picks, settings)
+}
+
 spec fn outscores_open(event: Event, searcher: Searcher, supply: Pool, settings: Settings) -> Bool {
   every other: Candidate {
     if search.is_open(other, searcher, supply, settings.min_picks) {
@@ -28,11 +51,14 @@ spec fn are_best_so_far(
 proof fn stay_best(
   events: [Event],
   event: Event,
+  all: [Event],
   searcher: Searcher,
+  judge: Judge,
   before: Pool,
   after: Pool,
   settings: Settings,
 ) {
+  require identical(all, events + [event])
   require are_best_so_far(events, searcher, before, settings),
     searcher.tolerance == settings.tolerance
   require search.is_open(
@@ -42,8 +68,11 @@ proof fn stay_best(
     settings.min_picks,
   )
   require outscores_open(event, searcher, before, settings)
+  require judge.is_for(searcher.network, searcher.grid.region, settings)
   require if event.status is :located {
-    verdict.has_no_rival(event.source, event.arrivals, searcher, before, settings)
+    verdict.has_no_rival(
+      event.source, event.arrivals, judge.network, judge.region, before, judge.settings,
+    )
   }
 
   require identical(after.picks, before.picks)
@@ -51,9 +80,9 @@ proof fn stay_best(
     after.taken.has(pick) == (before.taken.has(pick) or event.has(pick))
   }
 
-  claim are_best_so_far(events + [event], searcher, after, settings)
+  claim are_best_so_far(all, searcher, after, settings)
 
-  (all, tolerance) = (events + [event], settings.tolerance)
+  tolerance = settings.tolerance
   unfold are_best_so_far(events, searcher, before, settings)
   unfold are_best_so_far(all, searcher, after, settings)
 
@@ -63,12 +92,27 @@ proof fn stay_best(
     if is_left_for(event, pick, all, tolerance) { not before.taken.has(pick) }
   }
 
-  unfold verdict.has_no_rival(event.source, event.arrivals, searcher, before, settings)
+  unfold verdict.has_no_rival(
+    event.source, event.arrivals, judge.network, judge.region, before, judge.settings,
+  )
+  prove every other: Candidate {
+    if other.arrivals.all(
+      arrival => after.picks.has(arrival.pick) and is_left_for(event, arrival.pick, all, tolerance)
+    ) {
+      other.arrivals.all(arrival => before.is_free(arrival.pick))
+    }
+  }
+
+  unfold is_best(event, all, searcher.network, searcher.grid, after.picks, settings)
   prove is_best(event, all, searcher.network, searcher.grid, after.picks, settings)
   prove every earlier in events {
     is_best(earlier, all, searcher.network, searcher.grid, after.picks, settings)
   } by {
     stays_best_among(earlier, events, all, searcher, after.picks, settings)
+  }
+
+  prove every each in all {
+    is_best(each, all, searcher.network, searcher.grid, after.picks, settings)
   }
 
   prove every each in all { outscores_open(each, searcher, after, settings) }
@@ -86,27 +130,35 @@ proof fn stays_best_among(
   require every known in events { more.any(listed => identical(listed, known)) }
 
   claim is_best(event, more, searcher.network, searcher.grid, picks, settings)
+
+  unfold is_best(event, events, searcher.network, searcher.grid, picks, settings)
+  unfold is_best(event, more, searcher.network, searcher.grid, picks, settings)
 }
 
 proof fn nothing_is_missed(
   catalog: Catalog,
   found: [Event],
+  network: Network,
+  grid: Grid,
+  picks: [Pick],
   searcher: Searcher,
   supply: Pool,
   settings: Settings,
 ) {
   require are_best_so_far(found, searcher, supply, settings),
     searcher.tolerance == settings.tolerance
+  require identical(searcher.network, network), identical(searcher.grid, grid)
+  require identical(supply.picks, picks)
   require is_permutation(catalog.events, found)
   require every pick in catalog.unassigned { supply.is_free(pick) }
   require every other: Candidate {
     not search.is_open(other, searcher, supply, settings.min_picks)
   }
 
-  claim misses_nothing(catalog, searcher.network, searcher.grid, supply.picks, settings)
+  claim misses_nothing(catalog, network, grid, picks, settings)
 
   unfold are_best_so_far(found, searcher, supply, settings)
-  unfold misses_nothing(catalog, searcher.network, searcher.grid, supply.picks, settings)
+  unfold misses_nothing(catalog, network, grid, picks, settings)
   permutation_has_same_items(catalog.events, found)
   prove every event in found {
     is_best(event, catalog.events, searcher.network, searcher.grid, supply.picks, settings)

@@ -364,9 +364,11 @@ proof fn block_may_be_far(search: Search, block: Block, candidate: Candidate) {
 
 proof fn some_lead_is_on_time(search: Search, leads: [Lead], block: Block, candidate: Candidate) {
   require search.wants(candidate), search.follows(leads, block, candidate.source)
-  require block.only_node() is not none
 
-  claim leads.any(lead => lead.earliest == candidate.source.time)
+  claim any lead in leads {
+    lead.earliest <= candidate.source.time <= lead.latest
+      and (block.only_node() is none or lead.earliest == candidate.source.time)
+  }
 
   unfold search.wants(candidate)
   if candidate.arrivals.first_where(arrival => arrival.residual == 0s) is some(on_time) {

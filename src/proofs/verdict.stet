@@ -1,5 +1,65 @@
-// Why the goal of the search for a rival leaves none out.
+// Why the search for a rival leaves none out.
 part of verdict
+
+// A claim can't rely on `Grid.new` returning, so it reads a call that doesn't as none.
+fn known_grid(region: Region, settings: Settings, refinements: Int) -> Grid? {
+  Grid(region, settings.spacing_km, refinements)
+}
+
+spec fn is_searcher(
+  searcher: Searcher,
+  refinements: Int,
+  network: Network,
+  region: Region,
+  settings: Settings,
+) -> Bool {
+  identical(searcher.network, network)
+    and known_grid(region, settings, refinements) is some(grid)
+    and identical(searcher.grid, grid)
+    and identical(searcher.grid.region, region)
+    and searcher.tolerance == settings.tolerance
+}
+
+spec fn finds_no_rival(
+  searcher: Searcher,
+  pool: Pool,
+  source: Source,
+  arrivals: [Arrival],
+  settings: Settings,
+) -> Bool {
+  opaque
+  every other: Rival {
+    if search.geometry_holds(searcher.network, searcher.grid)
+        and search.is_open(other, searcher, pool, 1) {
+      not is_rival(other, source, arrivals, searcher.network, settings)
+    }
+  }
+}
+
+proof fn every_grid_is_searched(judge: Judge, pool: Pool, source: Source, arrivals: [Arrival]) {
+  require arrivals.size <= Size.max_items()
+  require every searcher in judge.searchers {
+    finds_no_rival(searcher, pool, source, arrivals, judge.settings)
+  }
+
+  claim has_no_rival(source, arrivals, judge.network, judge.region, pool, judge.settings)
+
+  unfold has_no_rival(source, arrivals, judge.network, judge.region, pool, judge.settings)
+  prove every other: Rival {
+    if is_tried_as_rival(other, judge.network, judge.region, judge.settings)
+        and other.arrivals.all(arrival => pool.is_free(arrival.pick)) {
+      not is_rival(other, source, arrivals, judge.network, judge.settings)
+    }
+  } by {
+    unfold is_tried_as_rival(other, judge.network, judge.region, judge.settings)
+    if judge.searchers.find_where(
+      it => search.geometry_holds(it.network, it.grid)
+        and search.is_tried(other, it.network, it.grid, it.tolerance)
+    ) is some(at) {
+      unfold finds_no_rival(judge.searchers[at], pool, source, arrivals, judge.settings)
+    }
+  }
+}
 
 proof fn rival_meets_goal(
   other: Rival,
@@ -11,7 +71,8 @@ proof fn rival_meets_goal(
 ) {
   require search.geometry_holds(searcher.network, searcher.grid),
     searcher.tolerance == settings.tolerance
-  require search.is_open(Candidate { source, arrivals }, searcher, pool, 1)
+  require fit.has_one_per_station_and_wave(arrivals)
+  require arrivals.all(arrival => pool.is_free(arrival.pick))
   require search.is_open(other, searcher, pool, 1),
     is_rival(other, source, arrivals, searcher.network, settings)
 
@@ -21,7 +82,7 @@ proof fn rival_meets_goal(
   }
 
   unfold is_rival(other, source, arrivals, searcher.network, settings)
-  rival_is_within_reach(other, source, arrivals, searcher)
+  rival_is_within_reach(other.source, arrivals, searcher)
   if rival_goal(searcher, source, arrivals, settings) returns goal
       and goal.rival_to is some(incumbent)
       and searcher.free_near(pool, goal.from, goal.to) returns picks {
@@ -38,27 +99,25 @@ proof fn rival_meets_goal(
   }
 }
 
-// Two sources that share a pick start within the longest travel time and two tolerances.
-proof fn rival_is_within_reach(
-  other: Rival,
-  source: Source,
-  arrivals: [Arrival],
-  searcher: Searcher,
-) {
+// A source starts within the longest travel time and the tolerance of a pick that it shares.
+proof fn rival_is_within_reach(other: Source, arrivals: [Arrival], searcher: Searcher) {
   require search.geometry_holds(searcher.network, searcher.grid)
-  require searcher.grid.has(searcher.grid.whole(), source.place),
-    searcher.grid.has(searcher.grid.whole(), other.source.place)
-  require fit.explains(searcher.network, source, arrivals, searcher.tolerance)
-  require arrivals.count(
-    own => fit.is_close(searcher.network, other.source, own.pick, searcher.tolerance)
-  ) > 0
+  require searcher.grid.has(searcher.grid.whole(), other.place)
+  require arrivals.count(own => fit.is_close(searcher.network, other, own.pick, searcher.tolerance))
+    > 0
 
-  claim (other.source.time - source.time).abs() <= searcher.longest_travel + searcher.tolerance * 2
+  claim any own in arrivals {
+    own.pick.time - searcher.longest_travel - searcher.tolerance
+      <= other.time
+      <= own.pick.time + searcher.tolerance
+  }
 
   if arrivals.first_where(
-    own => fit.is_close(searcher.network, other.source, own.pick, searcher.tolerance)
-  ) is some(own) {
-    search.start_is_near(searcher, source, own)
+    own => fit.is_close(searcher.network, other, own.pick, searcher.tolerance)
+  ) is some(own)
+      and fit.timing_error(searcher.network, other, own.pick, searcher.tolerance)
+        is some(residual) {
+    search.start_is_near(searcher, other, Arrival { pick: own.pick, residual })
   }
 }
 
