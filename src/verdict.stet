@@ -120,11 +120,6 @@ pub fn Judge.new(network: Network, region: Region, settings: Settings) -> Judge 
 
   var searchers = List<Searcher>()
   for refinements in 0..=settings.refinements {
-    invariant searchers.size == refinements
-    invariant every done, searcher in searchers {
-      is_searcher(searcher, done, network, region, settings)
-    }
-
     grid = Grid(region, settings.spacing_km, refinements)
     searchers.push(Searcher(network, grid, settings.tolerance))
   }

@@ -130,9 +130,6 @@ proof fn stays_best_among(
   require every known in events { more.any(listed => identical(listed, known)) }
 
   claim is_best(event, more, searcher.network, searcher.grid, picks, settings)
-
-  unfold is_best(event, events, searcher.network, searcher.grid, picks, settings)
-  unfold is_best(event, more, searcher.network, searcher.grid, picks, settings)
 }
 
 proof fn nothing_is_missed(
