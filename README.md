@@ -37,6 +37,8 @@ The inputs are CSV files with a header row. Rows and columns may be in any order
 
 The defaults suit a small network. **With dozens of stations or much noise, raise `--min-picks`** to 8 or more, or noise will line up by chance into false events, and the search will be slow.
 
+**Distrust an event on the region's edge.** A quake outside the region can be located there. And keep the tolerance well above the picks' real errors, since picks near its limit can be left out, or make a second event.
+
 ## Using the library
 
 `associate` in associator.stet does the work, and reads no files. In your own project, run `stet add THIS_FOLDER quake/associator`, and then:
@@ -64,7 +66,7 @@ A *rival* to an event is a widely separated source that has more than half of th
 
 A place between nodes loses a little on each pick at the nearest node, which can add up to more than the margin. So if the grid has no rival, its rows and columns are brought twice as close, `--refinements` times over, and the best rival on the first grid that has one is reported. At the defaults the finest step is 31 m, where an exact tie loses less than the margin for up to 130 picks at worst, if S waves travel at 3.5 km/s. Add a refinement each time that you double the picks or the spacing, or halve the tolerance or the margin.
 
-The search is by branch and bound, which gives the same answer as trying every source. A made-up day of 83,000 picks from 50 stations, in a region 170 km across, took 40 seconds and 30 MB with `--min-picks 10`, and all 1,000 of its quakes were located. A spacing of 0.1 km is about 50 times slower than the default.
+The search is by branch and bound, which gives the same answer as trying every source. A made-up day of 83,000 picks from 50 stations, in a region 170 km across, took 100 seconds and 30 MB with `--min-picks 10`, and all 1,000 of its quakes were located. The refinements are half of that time. A spacing of 0.1 km is about 25 times slower than the default. If nearly all of an event's stations are at one site, so many places score alike that it can take 20 seconds or more.
 
 ## What's proved, and what's tested
 
@@ -79,7 +81,7 @@ Proved of every catalog that `associate` returns:
 - Shuffling or repeating the picks doesn't change the catalog. Nor does shuffling the stations or the tables' rows, once they've been read.
 
 Proved too, **given one fact of geometry that's only tested**: that the bounds on a block's distances and depths hold for each of its nodes, and are exact for a single node. That's `geometry_holds` in src/search.stet, which rests on sines and cosines.
-- No source explains `--min-picks` of the unassigned picks.
+- No source explains `--min-picks` of the unassigned picks. A place between nodes, or a start time that makes no pick exactly on time, still might.
 - No source with `--min-picks` picks scores better than an event.
 - A located event has no rival on the grid, or on any of its refinements. Places between those nodes, or outside the region, aren't covered.
 
